@@ -1,0 +1,69 @@
+// Counts the string's slips under the bow. All times here are in samples.
+
+pub const sample_rate = 48_000
+
+// The recent stretch is 0.15 seconds, which is ten vibrations of the lowest note.
+pub const stretch_length = 7_200
+
+// How long one vibration takes. Every note on the page is well inside these limits.
+pub type Period = Int where 100 <= it <= 1_000
+
+// One slip, and the time that the string then sticks to the hair before the next.
+pub data Cycle { slipped: Size = 0, stuck: Size = 0 }
+
+pub fn Cycle.length(self) -> Int { Int(@slipped) + @stuck }
+
+// What the string has done lately, on one note and in one stroke of the bow.
+pub type Stretch {
+  pub readonly period: Period,
+  // The oldest is first.
+  pub readonly finished: List<Cycle> = [],
+  pub readonly finished_length: Int = 0,
+  pub readonly current: Cycle = Cycle {},
+}
+  claim @finished_length == @finished.sum(cycle => cycle.length())
+
+pub fn Stretch.new(period: Period) -> Stretch { Stretch { period } }
+
+pub fn Stretch.is_full(self) -> Bool { @finished_length + @current.length() >= stretch_length }
+
+// Adds one sample.
+pub fn Stretch.record(edit self, is_slipping: Bool) {
+  // A new cycle begins each time that a stuck string lets go, however briefly, and only then.
+  claim if is_slipping and old @current.stuck > 0 {
+    @finished.last() == old @current and @current == Cycle { slipped: 1 }
+  } else {
+    @finished == old @finished and @current.length() == old @current.length() + 1
+  }
+
+  claim is_slipping or @current.stuck == old @current.stuck + 1
+
+  if is_slipping and @current.stuck > 0 { @finish_cycle() }
+  if is_slipping { @current.slipped += 1 } else { @current.stuck += 1 }
+}
+
+fn Stretch.finish_cycle(edit self) {
+  claim @finished.last() == old @current and @current == Cycle {}
+
+  // Nothing is forgotten while it's part of the recent stretch.
+  claim @finished_length >= stretch_length or @finished == old @finished + [old @current]
+
+  length = @current.length()
+  while @finished.first() is some(oldest) {
+    if @finished_length - oldest.length() + length < stretch_length { break }
+    @finished_length -= oldest.length()
+    @finished.remove(0)
+  }
+
+  @finished.push(@current)
+  @finished_length += length
+  @current = Cycle {}
+}
+
+// The current cycle only counts for as long as its next slip is overdue.
+pub fn Stretch.slips_per_vibration(self) -> F64 {
+  slips = @finished.count(cycle => cycle.slipped > 0)
+  if slips == 0 { return 0.0 }
+  overdue = max(0, @current.length() - @period)
+  F64(slips * @period) / F64(@finished_length + overdue)
+}
