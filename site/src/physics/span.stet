@@ -1,0 +1,36 @@
+// The part of a string on one side of the bow. A wave leaves the bow, runs to the end, and comes
+// back upside down and a little rounder.
+
+// This is more than the longest round trip, which is 734 samples on the open C string.
+const capacity = 1024
+
+pub type Span {
+  // The speeds of the waves that have left the bow, as a ring.
+  sent: List<F64>,
+  next: Int = 0,
+  // How many samples the far end smears a sharp corner over.
+  rounding: F64,
+  // The wave that's now pushing on the far end.
+  pub readonly at_end: F64 = 0.0,
+}
+
+pub fn Span.new(rounding: F64) -> Span { Span { sent: List.filled(capacity, 0.0), rounding } }
+
+pub fn Span.send(edit self, wave: F64) {
+  @sent[@next] = wave
+  @next = (@next + 1) % capacity
+}
+
+// The wave that comes back to the bow. Call this once for each sample, before `send`.
+pub fn Span.receive(edit self, round_trip: F64) -> F64 {
+  // Rounding delays a wave, which would put the string out of tune if it weren't taken off here.
+  @at_end += (@sent_ago(round_trip - @rounding) - @at_end) / (1.0 + @rounding)
+  -@at_end
+}
+
+fn Span.sent_ago(self, samples: F64) -> F64 {
+  whole = samples.floor().to_int_clamped(1, capacity - 2)
+  newer = @sent[(@next + capacity - whole) % capacity]
+  older = @sent[(@next + capacity - whole - 1) % capacity]
+  newer + (older - newer) * (samples - F64(whole))
+}
