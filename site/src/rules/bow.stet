@@ -1,0 +1,83 @@
+// The bow, which follows the player's hand until the hair runs out.
+
+// Places on the hair are in micrometers from the frog, so that a slow stroke moves in every frame.
+pub const hair_length = 600_000
+pub type HairPlace = Int where 0 <= it <= hair_length
+
+pub const lightest = 5
+pub const heaviest = 100
+pub type Pressure = Int where lightest <= it <= heaviest
+
+// Distances are in millimeters from the bridge.
+pub const nearest = 25
+pub const farthest = 94
+pub type Distance = Int where nearest <= it <= farthest
+
+// The time since the last frame, in microseconds. A longer pause counts as this long.
+pub const longest_frame = 100_000
+pub type FrameTime = Int where 1 <= it <= longest_frame
+
+// The bow trails the hand by about this many microseconds, which smooths out a mouse's jerks.
+const lag = 60_000
+
+// Under this many millimeters a second, the bow counts as standing still.
+const slowest_stroke = 25
+
+// What the bow is doing to the string. The velocity is in millimeters a second, and is positive for
+// a down-bow, which goes from the frog to the tip.
+pub data Stroke { velocity: Int, pressure: Pressure, distance: Distance }
+
+pub type Bow {
+  // The part of the hair that's over the string.
+  pub readonly place: HairPlace = hair_length / 2,
+  // Where the hand is taking it.
+  goal: HairPlace = hair_length / 2,
+  pub readonly velocity: Int = 0,
+  pub readonly is_on_string: Bool = false,
+  pub pressure: Pressure = 50,
+  pub distance: Distance = 60,
+}
+
+pub fn Bow.new() -> Bow { Bow {} }
+
+// Moves the bow through the air, and lifts it first if it's on the string.
+pub fn Bow.carry_to(edit self, place: Int) {
+  @place = place.clamp(0, hair_length)
+  @lift()
+}
+
+pub fn Bow.land(edit self) { @is_on_string = true }
+
+pub fn Bow.lift(edit self) {
+  @is_on_string = false
+  @goal = @place
+  @velocity = 0
+}
+
+// A pull past the end of the hair is lost, so the bow answers at once when the hand turns back.
+pub fn Bow.pull(edit self, micrometers: Int) { @goal = (@goal + micrometers).clamp(0, hair_length) }
+
+pub fn Bow.advance(edit self, elapsed: FrameTime) {
+  // The string is only driven by hair that really passes it, and there's none beyond either end.
+  claim @velocity == (@place - old @place) * 1000 / elapsed
+  claim if old @place == hair_length { @velocity <= 0 }
+  claim if old @place == 0 { @velocity >= 0 }
+
+  travel = (@goal - @place) * elapsed / (elapsed + lag)
+  @place += travel
+  @velocity = travel * 1000 / elapsed
+}
+
+// Returns none unless the bow is moving on the string.
+pub fn Bow.stroke(self) -> Stroke? {
+  claim if result is some(stroke) {
+    @is_on_string and stroke.velocity == @velocity and @velocity != 0
+  }
+
+  if not @is_on_string or @velocity.abs() < slowest_stroke { return none }
+  Stroke { velocity: @velocity, pressure: @pressure, distance: @distance }
+}
+
+pub fn Bow.has_run_out(self) -> Bool {
+  @is_on_string and @stroke() is none and (@goal == 0 or @goal == hair_length)
+}
