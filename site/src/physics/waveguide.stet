@@ -12,6 +12,8 @@ pub data Contact {
   place: F64 = 0.08,
   // How many samples a vibration takes, which is set by the finger.
   period: F64,
+  // The left hand damps a string that the bow has left, so that a tune's notes don't pile up.
+  is_muted: Bool = false,
 }
 
 // These were chosen by a search for a string that starts readily and sings over a wide range.
@@ -20,7 +22,9 @@ const rounding_time = 0.006
 const hair_settling_time = 0.2
 const hair_firmness = 0.7
 
-const reflection_at_finger = 0.985
+// How much of a wave comes back from the finger.
+const ringing_reflection = 0.985
+const muted_reflection = 0.85
 
 // Rosin is uneven, which puts some breath in the tone and some grit in a crunch.
 const rosin_grain = 0.06
@@ -51,8 +55,9 @@ pub fn Waveguide.force_on_bridge(self) -> F64 { @bridge_side.at_end }
 
 pub fn Waveguide.step(edit self) {
   @contact.approach(@target)
+  reflection = if @target.is_muted { muted_reflection } else { ringing_reflection }
   from_bridge = @bridge_side.receive(@bridge_trip())
-  from_finger = @finger_side.receive(@finger_trip()) * reflection_at_finger
+  from_finger = @finger_side.receive(@finger_trip()) * reflection
   push = @rub(from_bridge + from_finger)
   @bridge_side.send(from_finger + push)
   @finger_side.send(from_bridge + push)

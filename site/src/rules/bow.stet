@@ -34,7 +34,7 @@ pub type Bow {
   goal: HairPlace = hair_length / 2,
   pub readonly velocity: Int = 0,
   pub readonly is_on_string: Bool = false,
-  pub pressure: Pressure = 50,
+  pub pressure: Pressure = 60,
   pub distance: Distance = 60,
 }
 

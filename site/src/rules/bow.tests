@@ -10,7 +10,7 @@ test "the bow takes up the hand's speed" {
   var bow = Bow()
   bow.land()
   draw(edit bow, -200, 100)
-  expect bow.stroke() == Stroke { velocity: -200, pressure: 50, distance: 60 }
+  expect bow.stroke() == Stroke { velocity: -200, pressure: 60, distance: 60 }
   expect not bow.has_run_out()
 }
 

@@ -1,0 +1,124 @@
+// The four strings, with a count of the slips on the one that's bowed. This runs on the audio
+// thread, so the slips that are judged are the very ones that are heard.
+import math { tau }
+
+import ../rules/bow { Stroke }
+import ../rules/hand { Hand }
+import ../rules/notes { CelloString, Note }
+import ../rules/slips { Stretch, sample_rate }
+import ./waveguide { Waveguide }
+
+// From the nut to the bridge, in millimeters.
+const string_length = 690.0
+
+// The bow's grip grows by the same factor with each step of pressure, as the ear hears it.
+const least_grip = 0.3
+const most_grip = 16.0
+
+// Like a player's arm, the bow eases off under this many meters a second. Otherwise every change of
+// direction would grate.
+const full_weight_speed = 0.09
+
+const vibrato_hertz = 5.5
+const vibrato_depth = 0.008
+const vibrato_fade_in_seconds = 0.5
+
+// If the page stops sending gestures, as a hidden tab does, the bow mustn't play on forever.
+const gesture_life = sample_rate / 3
+
+// A string is silent by this long after it was bowed, and needn't be worked out any more.
+const ringing_time = 7 * sample_rate
+
+pub data Gesture { hand: Hand = Hand(), stroke: Stroke? = none, has_vibrato: Bool = false }
+
+type Voice { string: Waveguide, samples_to_ring: Int = 0 }
+
+pub type Cello {
+  voices: List<Voice>,
+  gesture: Gesture,
+  gesture_age: Int = 0,
+  note_age: Int = 0,
+  pub readonly stretch: Stretch,
+}
+
+pub fn Cello.new() -> Cello {
+  voices = CelloString.all.map(string => Voice { string: Waveguide(period_of(Note { string })) })
+  gesture = Gesture {}
+  Cello { voices, stretch: empty_stretch(gesture.hand.note()), gesture }
+}
+
+fn period_of(note: Note) -> F64 { F64(sample_rate) / note.hertz() }
+
+fn empty_stretch(note: Note) -> Stretch {
+  Stretch(period_of(note).round().to_int() else panic("a note's period is finite"))
+}
+
+fn Gesture.direction(self) -> Int { (@stroke?.velocity else 0).clamp(-1, 1) }
+
+pub fn Cello.play(edit self, gesture: Gesture) {
+  note = gesture.hand.note()
+  is_new_note = note != @gesture.hand.note()
+  if is_new_note { @note_age = 0 }
+
+  // Slips from another note or another stroke say nothing about this one.
+  if is_new_note or gesture.direction() != @gesture.direction() { @stretch = empty_stretch(note) }
+  @gesture = gesture
+  @gesture_age = 0
+}
+
+// Writes the force that the strings put on the bridge.
+pub fn Cello.fill(edit self, edit block: [F32]) {
+  if @gesture_age > gesture_life { @play(Gesture { ..@gesture, stroke: none }) }
+  block.fill(0.0)
+  for string in CelloString.all {
+    @set_contact(string)
+    @add_sound(string, edit block)
+  }
+
+  @gesture_age += block.size
+  @note_age += block.size
+}
+
+fn Cello.stroke_on(self, string: CelloString) -> Stroke? {
+  if string == @gesture.hand.bowed_string { @gesture.stroke } else { none }
+}
+
+fn Cello.set_contact(edit self, string: CelloString) {
+  period = @period_with_vibrato(Note { string, stop: @gesture.hand.stop_on(string) })
+  bowing = @stroke_on(string)
+  edit voice = @voices[Int(string)]
+  edit target = voice.string.target
+  target.period = period
+  target.is_muted = string != @gesture.hand.bowed_string
+  (target.velocity, target.grip) = (0.0, 0.0)
+  if bowing is some(stroke) {
+    target.velocity = F64(stroke.velocity) / 1000.0
+    target.grip = grip_of(stroke.pressure) * min(1.0, target.velocity.abs() / full_weight_speed)
+    target.place = F64(stroke.distance) / string_length
+    voice.samples_to_ring = ringing_time
+  }
+}
+
+fn grip_of(pressure: Int) -> F64 {
+  least_grip * (most_grip / least_grip).pow(F64(pressure) / 100.0)
+}
+
+// An open string has no finger on it to rock.
+fn Cello.period_with_vibrato(self, note: Note) -> F64 {
+  if note.stop == 0 or not @gesture.has_vibrato { return period_of(note) }
+  seconds = F64(@note_age) / F64(sample_rate)
+  depth = vibrato_depth * min(1.0, seconds / vibrato_fade_in_seconds)
+  period_of(note) * (1.0 + depth * (tau * (vibrato_hertz * seconds).floor_mod(1.0)).sin())
+}
+
+fn Cello.add_sound(edit self, string: CelloString, edit block: [F32]) {
+  is_bowed = @stroke_on(string) is not none
+  edit voice = @voices[Int(string)]
+  if voice.samples_to_ring <= 0 { return }
+  voice.samples_to_ring -= block.size
+  for edit sample in block {
+    voice.string.step()
+    sample += F32(voice.string.force_on_bridge())
+    if is_bowed { @stretch.record(voice.string.is_slipping()) }
+  }
+}

@@ -1,0 +1,84 @@
+import ../rules/notes { highest_stop }
+import ../rules/tone { advise, judge }
+import ./helpers { bowed, bowing, good_stroke, open_d, sustain }
+
+test "every note sings under a moderate bow, within 10 cents of its pitch" {
+  for string in CelloString.all {
+    for stop in 0..=highest_stop {
+      note = Note { string, stop }
+      stretch = bowed(note, good_stroke).stretch
+      hertz = F64(stretch.finished.size * sample_rate) / F64(stretch.finished_length)
+      expect judge(stretch) == :clean
+      expect (1200.0 * (hertz / note.hertz()).log2()).abs() < 10.0
+    }
+  }
+}
+
+test "pressure, speed and distance can each spoil the tone alone" {
+  expect judge(bowed(open_d, Stroke { ..good_stroke, pressure: 10 }).stretch) == :whistle
+  expect judge(bowed(open_d, Stroke { ..good_stroke, pressure: 90 }).stretch) == :crunch
+  expect judge(bowed(open_d, Stroke { ..good_stroke, velocity: 1000 }).stretch) == :whistle
+  expect judge(bowed(open_d, Stroke { ..good_stroke, velocity: 90 }).stretch) == :crunch
+  expect judge(bowed(open_d, Stroke { ..good_stroke, distance: 25 }).stretch) == :whistle
+}
+
+test "following the advice leads to a clean tone, from the lightest bow or the heaviest" {
+  note = Note { string: each(CelloString.c, :a), stop: each(0, 5) }
+  var stroke = Stroke { velocity: each(-150, 450), pressure: each(5, 100), distance: each(35, 80) }
+  var cello = bowed(note, stroke)
+  for _ in 0..20 {
+    match advise(cello.stretch) {
+      some(:press_more) => stroke.pressure += 5
+      some(:press_less) => stroke.pressure -= 5
+      none => if judge(cello.stretch) == :clean { break }
+    }
+
+    sustain(edit cello, bowing(note, stroke), 30)
+  }
+
+  expect judge(cello.stretch) == :clean
+}
+
+test "a new note, a change of direction or a stop has to be judged afresh" {
+  var cello = bowed(open_d, good_stroke)
+  cello.play(
+    each(
+      bowing(Note { string: :d, stop: 2 }, good_stroke),
+      bowing(Note { string: :g, stop: 7 }, good_stroke),
+      bowing(open_d, Stroke { ..good_stroke, velocity: -250 }),
+      Gesture {},
+    )
+  )
+  expect judge(cello.stretch) is none
+}
+
+test "vibrato bends a fingered note and leaves it clean" {
+  var cello = Cello()
+  gesture = Gesture { ..bowing(Note { string: :c, stop: 2 }, good_stroke), has_vibrato: true }
+  sustain(edit cello, gesture, 100)
+  lengths = cello.stretch.finished.map(cycle => cycle.length()).sorted()
+  expect lengths[lengths.size - 1] - lengths[0] >= 7
+  expect judge(cello.stretch) == :clean
+}
+
+fn swing(sound: [F32]) -> F32 { (sound.max() else 0.0) - (sound.min() else 0.0) }
+
+test "the string rings on after the bow leaves, and then dies away" {
+  var cello = bowed(open_d, good_stroke)
+  expect swing(sustain(edit cello, Gesture {}, 20)[9_000..]) > 0.5
+  sustain(edit cello, Gesture {}, 400)
+  expect swing(sustain(edit cello, Gesture {}, 10)) < 0.001
+}
+
+test "the bow comes off by itself if the page goes quiet" {
+  var cello = bowed(open_d, good_stroke), block = List.filled(480, F32(0.0))
+  for _ in 0..500 { cello.fill(edit block) }
+  expect judge(cello.stretch) is none and swing(block) < 0.001
+}
+
+test "no bowing, however wild, makes the strings blow up" (moves: List<(Note, Stroke)>) {
+  var cello = Cello()
+  for move in moves {
+    expect sustain(edit cello, bowing(move.0, move.1), 2).all(sample => sample.abs() < 100.0)
+  }
+}
