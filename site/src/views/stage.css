@@ -1,0 +1,22 @@
+.stage {
+  display: block;
+  width: 100%;
+  background: radial-gradient(ellipse at center, #2e1d12, #120c08 75%);
+  cursor: grab;
+  touch-action: none;
+  user-select: none;
+}
+.stage:active { cursor: grabbing; }
+
+.wire { fill: none; stroke: #a9a196; }
+.blur { fill: var(--tone); opacity: 0.45; }
+.string circle { fill: #1a1512; stroke: #5b5048; }
+.string text { fill: #b9aea3; font-size: 14px; font-weight: 600; text-anchor: middle; }
+.bowed .wire { stroke: #fffaf0; }
+.bowed circle { fill: var(--ivory); stroke: none; }
+.bowed text { fill: #1a1512; }
+
+.glow { fill: var(--tone); fill-opacity: 0.4; stroke: var(--tone); stroke-width: 2; }
+.glow, .blur, .bow { transition: fill 120ms, stroke 120ms, opacity 120ms; }
+.lifted .glow { opacity: 0; }
+.lifted .bow { opacity: 0.85; --bow-height: 16px; }

@@ -1,0 +1,90 @@
+// The cello from the end of the fingerboard to the bridge, where the pointer draws the bow.
+import ../rules/bow { hair_length, heaviest }
+import ../rules/notes { CelloString }
+import ../state/engine
+import ../state/player
+import ./woodwork { bridge_y, center_x, stage_height, stage_width }
+
+// A unit of the drawing is a millimeter of the bow. The cello is drawn larger, to give room to aim.
+const units_per_millimeter = 2.4
+
+// Where the pointer last was, in the drawing's units.
+var pointer_x = 0.0
+
+fn string_x(string: CelloString) -> F64 { center_x + 36.0 * (F64(Int(string)) - 1.5) }
+
+fn micrometers(units: F64) -> Int { (units * 1000.0).to_int_clamped(-hair_length, hair_length) }
+
+fn follow(event: PointerEvent) {
+  scale = stage_width / event.width
+  (x, y) = (event.x * scale, event.y * scale)
+  match player.driver {
+    none => player.carry_bow_to(hair_length / 2 + micrometers(x - center_x))
+    some(:pointer(id)) if id == event.id => player.pull_bow(micrometers(x - @pointer_x))
+    else => return
+  }
+
+  @pointer_x = x
+  player.set_distance(((bridge_y - y) / units_per_millimeter).round().to_int_clamped())
+  if event.pen and event.pressure > 0.0 {
+    player.set_pressure((event.pressure * F64(heaviest)).to_int_clamped())
+  }
+}
+
+fn set_down(event: PointerEvent) {
+  if event.button != 0 or player.driver is not none { return }
+  follow(event)
+  player.take_bow(:pointer(event.id))
+}
+
+pub view Stage() {
+  live bow_y = bridge_y - F64(player.bow.distance) * units_per_millimeter
+
+  <svg
+    class="stage"
+    data-tone={engine.tone?.name}
+    viewBox="0 0 {stage_width} {stage_height}"
+    role="img"
+    aria-label="The cello and its bow"
+    on.pointerdown={set_down(event)}
+    on.pointermove={follow(event)}
+    on.pointerup={player.release_bow(:pointer(event.id))}
+    on.pointercancel={player.release_bow(:pointer(event.id))}
+    on.contextmenu={event.prevent_default()}
+  >
+    <woodwork.Body/>
+    for string in CelloString.all { <StringOnCello string={string}/> }
+    <g
+      class="contact"
+      class.lifted={not player.bow.is_on_string}
+      transform="translate({string_x(player.hand.bowed_string)} {@bow_y})"
+    >
+      <circle class="glow" r="17"/>
+      <g class="bow" transform="translate({F64(player.bow.place) / 1000.0} 0)">
+        <woodwork.BowStick/>
+      </g>
+    </g>
+  </svg>
+}
+
+view StringOnCello(string: CelloString) {
+  live is_bowed = string == player.hand.bowed_string
+
+  // A string swings wider under a faster bow, and under one that's nearer the bridge.
+  live swing = if @is_bowed {
+    min(16.0, 2.0 * F64(player.bow.velocity.abs()) / F64(player.bow.distance))
+  } else {
+    0.0
+  }
+
+  <g class="string" class.bowed={@is_bowed} transform="translate({string_x(string)} 0)">
+    <path class="blur" d="M {-@swing} 0 Q {-@swing} 120 0 {bridge_y} Q {@swing} 120 {@swing} 0 Z"/>
+    <path
+      class="wire"
+      d="M 0 0 V {bridge_y} L {(center_x - string_x(string)) * 0.2} {stage_height}"
+      stroke-width={4.2 - 0.75 * F64(Int(string))}
+    />
+    <circle cy="30" r="12"/>
+    <text y="35">{string.letter}</text>
+  </g>
+}

@@ -1,0 +1,12 @@
+.verdict {
+  border-color: color-mix(in srgb, var(--tone) 45%, transparent);
+  background: color-mix(in srgb, var(--tone) 7%, var(--panel));
+  transition: border-color 150ms, background-color 150ms;
+}
+.verdict header { align-items: center; }
+.verdict .headline { color: var(--tone); font-size: 2rem; line-height: 1.1; white-space: nowrap; }
+
+.rate { display: flex; align-items: center; gap: 0.5rem; }
+.rate strong { color: var(--tone); font-size: 1.75rem; font-variant-numeric: tabular-nums; }
+.rate span { width: 3.4rem; font-size: 0.75rem; line-height: 1.15; }
+.advice strong { color: var(--ivory); }
