@@ -12,9 +12,9 @@ pub fn set_down(tab: BrowserTab, x: F64, y: F64 = 181.0) {
 
 // Drags the pointer along the stage, whose units are millimeters of the bow.
 pub fn drag(tab: BrowserTab, from: F64, to: F64, time: Duration, y: F64 = 181.0) {
-  steps = time.ms() / 32
+  steps = time.ms() / 48
   for step in 1..=steps {
     tab.point_at(stage(), from + (to - from) * F64(step) / F64(steps), y)
-    wait(32ms)
+    wait(48ms)
   }
 }

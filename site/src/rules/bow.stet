@@ -81,3 +81,11 @@ pub fn Bow.stroke(self) -> Stroke? {
 pub fn Bow.has_run_out(self) -> Bool {
   @is_on_string and @stroke() is none and (@goal == 0 or @goal == hair_length)
 }
+
+// The hair that's ahead of a moving bow. One that's still could go either way, so it has the
+// longer.
+pub fn Bow.hair_left(self) -> Int {
+  if @has_run_out() { return 0 }
+  stroke = @stroke() else return max(@place, hair_length - @place)
+  if stroke.velocity > 0 { hair_length - @place } else { @place }
+}

@@ -11,6 +11,10 @@ const units_per_millimeter = 2.4
 // Where the pointer last was, in the drawing's units.
 var pointer_x = 0.0
 
+// A trackpad scrolls a pixel at a time, so what's too little to change the pressure is saved up.
+const wheel_pixels_per_percent = 20.0
+var spare_wheel_pixels = 0.0
+
 fn string_x(string: CelloString) -> F64 { center_x + 36.0 * (F64(Int(string)) - 1.5) }
 
 fn micrometers(units: F64) -> Int { (units * 1000.0).to_int_clamped(-hair_length, hair_length) }
@@ -31,10 +35,19 @@ fn follow(event: PointerEvent) {
   }
 }
 
-fn set_down(event: PointerEvent) {
+fn land(event: PointerEvent) {
   if event.button != 0 or player.driver is not none { return }
   follow(event)
   player.take_bow(:pointer(event.id))
+}
+
+fn turn_wheel(event: PointerEvent) {
+  if event.ctrl { return }  // That's a zoom.
+  event.prevent_default()
+  pixels = @spare_wheel_pixels - event.dy
+  change = (pixels / wheel_pixels_per_percent).trunc()
+  @spare_wheel_pixels = pixels - change * wheel_pixels_per_percent
+  player.set_pressure(player.bow.pressure + change.to_int_clamped(-heaviest, heaviest))
 }
 
 pub view Stage() {
@@ -46,10 +59,11 @@ pub view Stage() {
     viewBox="0 0 {stage_width} {stage_height}"
     role="img"
     aria-label="The cello and its bow"
-    on.pointerdown={set_down(event)}
+    on.pointerdown={land(event)}
     on.pointermove={follow(event)}
     on.pointerup={player.release_bow(:pointer(event.id))}
     on.pointercancel={player.release_bow(:pointer(event.id))}
+    on.wheel={turn_wheel(event)}
     on.contextmenu={event.prevent_default()}
   >
     <woodwork.Body/>

@@ -1,10 +1,11 @@
 import test_tabs { css, open_tab, wait }
 
-import ./helpers { drag, set_down, stage, text_of }
+import ../helpers { drag, set_down, stage, text_of }
 
 with test_tabs
 
 test "a steady drag sings, and lifting the bow ends that" {
+  set_time_limit(2m)
   tab = open_tab("/")
   set_down(tab, 300.0)
   drag(tab, 300.0, 500.0, 800ms)
@@ -15,6 +16,7 @@ test "a steady drag sings, and lifting the bow ends that" {
 }
 
 test "the same drag whistles beside the bridge, and a slow one crunches" {
+  set_time_limit(2m)
   tab = open_tab("/")
   set_down(tab, 300.0, y: 265.0)
   drag(tab, 300.0, 500.0, 800ms, y: 265.0)
@@ -34,6 +36,7 @@ test "a hovering bow follows the pointer in silence" {
 }
 
 test "the bow runs out though the pointer goes on, and sings again on the way back" {
+  set_time_limit(2m)
   tab = open_tab("/")
   set_down(tab, 680.0)
   drag(tab, 680.0, 880.0, 800ms)

@@ -1,0 +1,51 @@
+// The three things that make the tone, and how much bow there is to make it with.
+import ../rules/bow { farthest, heaviest, lightest, nearest }
+import ../state/player
+
+pub view Gauges() {
+  live speed = (player.bow.velocity.abs() + 5) / 10
+  live hair = (player.bow.hair_left() + 5_000) / 10_000
+
+  <div class="gauges">
+    <label class="gauge pressure">
+      <span>"Pressure " <kbd>"↑"</kbd><kbd>"↓"</kbd><small>"or scroll"</small></span>
+      <b>"{player.bow.pressure}%"</b>
+      <input
+        type="range"
+        aria-label="Pressure"
+        min={lightest}
+        max={heaviest}
+        value={player.bow.pressure}
+        on.input={player.set_pressure(value)}
+      />
+    </label>
+    <label class="gauge distance">
+      <span>"From the bridge"</span>
+      <b>"{(F64(player.bow.distance) / 10.0).to_fixed(1)} cm"</b>
+      <input
+        type="range"
+        aria-label="Distance from the bridge"
+        min={nearest}
+        max={farthest}
+        value={player.bow.distance}
+        on.input={player.set_distance(value)}
+        on.keydown.up={event.stop_propagation()}
+        on.keydown.down={event.stop_propagation()}
+      />
+    </label>
+    <div class="gauge speed">
+      <span>"Speed " <kbd>"←"</kbd><kbd>"→"</kbd></span>
+      <b>"{@speed} cm/s"</b>
+      <Bar percent={min(100, @speed * 100 / 80)}/>
+    </div>
+    <div class="gauge hair" class.low={player.bow.is_on_string and @hair < 10}>
+      <span>"Bow left"</span>
+      <b>"{@hair} cm"</b>
+      <Bar percent={player.bow.hair_left() * 100 / bow.hair_length}/>
+    </div>
+  </div>
+}
+
+view Bar(percent: Int) {
+  <div class="bar"><div style.width="{percent}%"></div></div>
+}

@@ -1,0 +1,60 @@
+import test_tabs { open_tab, wait }
+
+import ../helpers { stage, text_of }
+
+with test_tabs
+
+test "an arrow key draws the bow at 25 cm/s until it runs out" {
+  tab = open_tab("/")
+  expect text_of(tab, ".gauge b") == "60%|6.0 cm|0 cm/s|30 cm"
+  tab.key_down("right")
+  wait(860ms)
+  expect text_of(tab, ".gauge b, .headline") == "60%|6.0 cm|25 cm/s|10 cm|Clean"
+  wait(1s)
+  expect text_of(tab, ".gauge b, .headline") == "60%|6.0 cm|0 cm/s|0 cm|Out of bow"
+
+  // The next key comes down before the last one is up.
+  tab.key_down("left")
+  tab.key_up("right")
+  wait(860ms)
+  expect text_of(tab, ".gauge b, .headline") == "60%|6.0 cm|25 cm/s|40 cm|Clean"
+}
+
+test "the keys, the slider and the wheel all set the pressure, within its limits" {
+  tab = open_tab("/")
+  tab.press("up")
+  expect tab.value("Pressure") == "65"
+  tab.type("Pressure", "7")
+  tab.press("down")
+  expect text_of(tab, ".pressure b") == "5%"
+  tab.scroll_by(stage(), 0.0, -100.0)
+  expect text_of(tab, ".pressure b") == "10%"
+}
+
+test "the distance slider keeps its own up and down keys" {
+  tab = open_tab("/")
+  tab.press_in("Distance from the bridge", "up")
+  expect text_of(tab, ".pressure b, .distance b") == "60%|6.1 cm"
+}
+
+test "doing as the page advises makes the string sing" {
+  (pressure, advice, key) = each(("10", "Press more.", "up"), ("100", "Press less.", "down"))
+  tab = open_tab("/")
+  tab.type("Pressure", pressure)
+  tab.key_down("right")
+  wait(500ms)
+  expect text_of(tab, ".advice strong") == advice
+  for _ in 0..9 { tab.press(key) }
+  wait(500ms)
+  expect text_of(tab, ".headline") == "Clean"
+}
+
+test "leaving the tab lifts the bow" {
+  tab = open_tab("/")
+  tab.key_down("right")
+  wait(600ms)
+  tab.hide()
+  tab.show()
+  wait(50ms)
+  expect text_of(tab, ".headline") == "Bow lifted"
+}
