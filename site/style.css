@@ -48,5 +48,4 @@ h1, h2 { font-family: var(--font-heading); }
 .panel h2 { font-size: 1.1rem; font-weight: 500; }
 .panel p { color: var(--faint); font-size: 0.8125rem; }
 
-.instrument { container-type: inline-size; }
 kbd { margin-inline: 1px; padding: 0 0.3em; font: inherit; font-size: 0.75rem; }

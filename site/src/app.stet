@@ -1,4 +1,5 @@
 import ./state/keyboard
+import ./views/fingerboard { Fingerboard }
 import ./views/gauges { Gauges }
 import ./views/stage { Stage }
 import ./views/verdict { Verdict }
@@ -11,6 +12,7 @@ view Page() {
     </header>
     <div class="instrument">
       <section class="bowing" aria-label="Bow"><Stage/><Gauges/></section>
+      <Fingerboard/>
     </div>
     <div class="findings">
       <Verdict/>

@@ -1,7 +1,8 @@
 // What the player's two hands are doing.
 import ../physics/cello { Gesture }
 import ../rules/bow { Bow, FrameTime, farthest, heaviest, lightest, nearest }
-import ../rules/hand { Hand }
+import ../rules/hand { Finger, Hand }
+import ../rules/notes { Note }
 
 // What has hold of the bow. An arrow key draws it steadily, in millimeters a second.
 pub type Driver = pointer(id: Int) | arrow(velocity: Int)
@@ -9,8 +10,24 @@ pub type Driver = pointer(id: Int) | arrow(velocity: Int)
 pub var hand = Hand()
 pub var bow = Bow()
 pub var driver: Driver? = none
+pub var has_vibrato = true
 
-pub fn gesture() -> Gesture { Gesture { hand: @hand, stroke: @bow.stroke() } }
+pub fn gesture() -> Gesture {
+  Gesture { hand: @hand, stroke: @bow.stroke(), has_vibrato: @has_vibrato }
+}
+
+pub fn press(finger: Finger) { @hand.press(finger) }
+
+pub fn lift(finger: Finger) { @hand.lift(finger) }
+
+// Only one finger is pinned at a time, so that clicking a lower note is enough to hear it.
+pub fn toggle_pin(note: Note) {
+  pinned: Finger? = copy @hand.fingers.first_where(finger => finger.holder == :pin)
+  if pinned is some(finger) { @hand.lift(finger) }
+  if pinned?.note != note { @hand.press(Finger { note, holder: :pin }) }
+}
+
+pub fn set_vibrato(is_on: Bool) { @has_vibrato = is_on }
 
 pub fn take_bow(new_driver: Driver) {
   @driver = new_driver

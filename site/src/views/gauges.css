@@ -23,10 +23,10 @@
 .low b { color: var(--crunch); }
 .low .bar div { background: var(--crunch); }
 
-@container (width < 47rem) {
+@media (width < 76rem), (height < 49rem) {
   .gauges { grid-template-columns: 1fr 1.2fr 1fr 1fr; column-gap: 1rem; }
   .gauge kbd, .gauge small { display: none; }
 }
-@container (width < 34rem) {
+@media (width < 37rem) {
   .gauges { grid-template-columns: 1fr 1fr; }
 }

@@ -1,0 +1,79 @@
+import test_tabs { css, open_tab, wait }
+
+import ../helpers { stage, text_of }
+
+with test_tabs
+
+test "each row of keys is a string, from its open note up" {
+  (key, note) = each(
+    ("z", "C2 65 Hz"),
+    (",", "G2 98 Hz"),
+    ("d", "A2 110 Hz"),
+    ("t", "F♯3 185 Hz"),
+    ("8", "E4 330 Hz"),
+  )
+  tab = open_tab("/")
+  tab.key_down(key)
+  expect text_of(tab, ".note") == note
+  expect text_of(tab, ".sounding small") == key.upper_ascii()
+}
+
+test "only the highest held finger sounds, and the others take over as it lifts" {
+  tab = open_tab("/")
+  tab.key_down("y")
+  tab.key_down("e")
+  expect text_of(tab, ".key[aria-pressed=true] b") == "E|G"
+  expect text_of(tab, ".note, .sounding b") == "G3 196 Hz|G"
+  tab.key_up("y")
+  expect text_of(tab, ".note") == "E3 165 Hz"
+  tab.key_up("e")
+  expect text_of(tab, ".note") == "D3 147 Hz"
+}
+
+test "a lower finger leaves a clean note alone, and a higher one is judged afresh" {
+  tab = open_tab("/")
+  tab.key_down("t")
+  tab.key_down("right")
+  wait(600ms)
+  tab.key_down("e")
+  wait(50ms)
+  expect text_of(tab, ".headline") == "Clean"
+  tab.key_down("y")
+  wait(50ms)
+  expect text_of(tab, ".headline") == "Listening…"
+  wait(300ms)
+  expect text_of(tab, ".headline") == "Clean"
+}
+
+test "a click pins a finger, and moves or lifts the one that's pinned" {
+  tab = open_tab("/")
+  tab.click("D4 on the A string")
+  expect text_of(tab, ".note") == "D4 294 Hz"
+  expect text_of(tab, ".stage .bowed") == "A"
+  tab.click("B3 on the A string")
+  expect text_of(tab, ".note") == "B3 247 Hz"
+  tab.click("B3 on the A string")
+  expect text_of(tab, ".note") == "A3 220 Hz"
+}
+
+test "one thumb holds a note while the other has the bow" {
+  tab = open_tab("/")
+  tab.finger_down("E3 on the D string", 20.0, 10.0)
+  tab.finger_down(stage(), 400.0, 181.0, finger: 2)
+  expect text_of(tab, ".note, .headline") == "E3 165 Hz|Bow at rest"
+  tab.finger_up()
+  expect text_of(tab, ".note, .headline") == "D3 147 Hz|Bow at rest"
+  tab.finger_up(finger: 2)
+  tab.tap("A2 on the G string")
+  expect text_of(tab, ".note") == "G2 98 Hz"
+}
+
+test "no finger is left down by a shortcut, or by leaving the tab" {
+  tab = open_tab("/")
+  tab.press("ctrl+c")
+  expect text_of(tab, ".note") == "D3 147 Hz"
+  tab.key_down("e")
+  tab.hide()
+  tab.show()
+  expect tab.count(css(".key[aria-pressed=true]")) == 0
+}
