@@ -36,7 +36,7 @@ h1, h2 { font-family: var(--font-heading); }
 
 .masthead { display: flex; grid-column: 1 / -1; align-items: center; gap: 0.25rem 1rem; }
 .masthead h1 { font-size: 1.6rem; font-weight: 500; white-space: nowrap; }
-.masthead p { color: var(--faint); }
+.masthead p { flex: 1; color: var(--faint); }
 
 .instrument, .findings { display: flex; flex-direction: column; gap: 0.75rem; }
 

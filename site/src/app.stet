@@ -1,14 +1,30 @@
+import icons { Icon }
+
+import ./state/engine
 import ./state/keyboard
+import ./state/speaker
 import ./views/fingerboard { Fingerboard }
 import ./views/gauges { Gauges }
 import ./views/stage { Stage }
 import ./views/verdict { Verdict }
 
+fn press_key(event: KeyEvent) {
+  speaker.wake()
+  keyboard.press(event)
+}
+
 view Page() {
-  <main class="studio dark" on.keydown={keyboard.press(event)} on.keyup={keyboard.release(event)}>
+  <main
+    class="studio dark"
+    on.pointerdown={if not event.touch { speaker.wake() }}
+    on.pointerup={speaker.wake()}
+    on.keydown={press_key(event)}
+    on.keyup={keyboard.release(event)}
+  >
     <header class="masthead">
       <h1>"First Cello Bow"</h1>
       <p>"A string can sing, whistle or crunch. Find where the good tone lies."</p>
+      <SoundButton/>
     </header>
     <div class="instrument">
       <section class="bowing" aria-label="Bow"><Stage/><Gauges/></section>
@@ -18,4 +34,15 @@ view Page() {
       <Verdict/>
     </div>
   </main>
+}
+
+view SoundButton() {
+  if engine.has_no_sound {
+    <span class="badge warning">"This browser won’t play the sound here"</span>
+  } else {
+    <button class="ghost small" on.click={speaker.toggle_mute()}>
+      <Icon name={if speaker.is_muted { icons.volume_x } else { icons.volume_2 }}/>
+      if speaker.is_muted { "Unmute" } else { "Mute" }
+    </button>
+  }
 }

@@ -31,6 +31,8 @@ const ringing_time = 7 * sample_rate
 
 pub data Gesture { hand: Hand = Hand(), stroke: Stroke? = none, has_vibrato: Bool = false }
 
+pub data Report { note: Note, stretch: Stretch, samples_played: Int }
+
 type Voice { string: Waveguide, samples_to_ring: Int = 0 }
 
 pub type Cello {
@@ -38,6 +40,7 @@ pub type Cello {
   gesture: Gesture,
   gesture_age: Int = 0,
   note_age: Int = 0,
+  samples_played: Int = 0,
   pub readonly stretch: Stretch,
 }
 
@@ -77,6 +80,11 @@ pub fn Cello.fill(edit self, edit block: [F32]) {
 
   @gesture_age += block.size
   @note_age += block.size
+  @samples_played += block.size
+}
+
+pub fn Cello.report(self) -> Report {
+  Report { note: @gesture.hand.note(), stretch: @stretch, samples_played: @samples_played }
 }
 
 fn Cello.stroke_on(self, string: CelloString) -> Stroke? {

@@ -1,16 +1,27 @@
-// Runs the cello a frame at a time, and keeps what it measured.
+// Runs the cello, and keeps what it measured. It runs on the audio thread whenever that's playing.
+// Otherwise it runs here in silence, so the page still works without sound.
+import browser
+import sound
+
 import ../physics/cello { Cello }
 import ../rules/bow { FrameTime, longest_frame }
 import ../rules/slips { sample_rate }
 import ../rules/tone { advise, judge }
 import ./player
+import ./speaker
 
-pub var stretch = Cello().stretch
-pub live tone = judge(@stretch)
-pub live advice = advise(@stretch)
+// After this many microseconds with no new samples, the audio thread is taken to have stopped.
+const longest_silence = 400_000
 
-task play {
-  var cello = Cello()
+pub var report = Cello().report()
+pub live tone = judge(@report.stretch)
+pub live advice = advise(@report.stretch)
+pub var has_no_sound = false
+
+var silence = longest_silence
+
+task run_frames {
+  var silent_cello: Cello? = none
   var last_frame = await Window.next_frame()
   loop {
     now = await Window.next_frame()
@@ -22,9 +33,45 @@ task play {
     last_frame = now
 
     player.advance(elapsed)
-    cello.play(player.gesture())
-    var block = List.filled(elapsed * sample_rate / 1_000_000, F32(0.0))
-    cello.fill(edit block)
-    @stretch = cello.stretch
+    @silence += elapsed
+    silent_cello = if @silence < longest_silence {
+      none
+    } else {
+      play_silently(silent_cello.take() else Cello(), elapsed)
+    }
+  }
+}
+
+fn play_silently(take cello: Cello, elapsed: FrameTime) -> Cello {
+  var block = List.filled(elapsed * sample_rate / 1_000_000, F32(0.0))
+  cello.play(player.gesture())
+  cello.fill(edit block)
+  @report = cello.report()
+  cello
+}
+
+task play_aloud {
+  run while speaker.context is not none
+
+  context = speaker.context else return
+  var (bridge, audible) = await sound.keep(context, () => Cello(), Cello.fill) else {
+    @has_no_sound = true
+    return
+  }
+
+  speaker.connect(bridge)
+  var samples_before = 0
+  loop {
+    _ = await Window.next_frame()
+    gesture = player.gesture()
+    heard = await audible.run((edit it) => {
+      it.play(gesture)
+      it.report()
+    })
+
+    if heard.samples_played == samples_before { continue }
+    samples_before = heard.samples_played
+    @silence = 0
+    @report = heard
   }
 }

@@ -31,8 +31,8 @@ fn guidance() -> (Text, Text) {
 
 pub view Verdict() {
   live words = guidance()
-  live rate = if engine.stretch.is_full() {
-    engine.stretch.slips_per_vibration().to_fixed(1)
+  live rate = if engine.report.stretch.is_full() {
+    engine.report.stretch.slips_per_vibration().to_fixed(1)
   } else {
     "–"
   }

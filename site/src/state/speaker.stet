@@ -1,0 +1,80 @@
+// Takes the sound from the bridge to the ear.
+import browser
+
+import ../physics/echoes
+import ../rules/slips { sample_rate }
+
+const volume = 0.09
+
+// The broad peaks and dips of a cello's body.
+table Resonance | hertz: F64 | sharpness: F64 | decibels: F64 {
+  air           | 100.0      | 3.0            | 3.0
+  top_plate     | 195.0      | 2.5            | 5.0
+  back_plate    | 420.0      | 2.0            | 5.0
+  nasal_dip     | 1150.0     | 1.5            | -4.0
+  bridge        | 2100.0     | 1.2            | 6.0
+}
+
+pub var context: AudioContext? = none
+pub var is_muted = false
+var output: GainNode? = none
+
+// A browser only allows sound after a key, a press or the end of a touch, and may suspend it again
+// at any time.
+pub action wake() {
+  overlap if running
+
+  if @context is none and window.supports("AudioContext") {
+    @context = AudioContext(latency_hint: :interactive, sample_rate: sample_rate)
+  }
+
+  audio = @context else return
+  if audio.state != :running {
+    await audio.resume() catch _ {}
+  }
+}
+
+pub fn toggle_mute() {
+  @is_muted = not @is_muted
+  if @output is some(output) {
+    output.gain.set_target_at_time(level(), output.context.current_time, 0.02)
+  }
+}
+
+fn level() -> F64 {
+  if @is_muted { 0.0 } else { volume }
+}
+
+pub fn connect(bridge: AudioNode) {
+  audio = bridge.context
+
+  // The bow's steady drag on the bridge makes no sound, and would only use up the headroom.
+  var chain: List<AudioNode> = [bridge, BiquadFilterNode(audio, type: :highpass, frequency: 60)]
+  for peak in Resonance.all {
+    chain.push(
+      BiquadFilterNode(
+        audio,
+        type: :peaking,
+        frequency: peak.hertz,
+        q: peak.sharpness,
+        gain: peak.decibels,
+      )
+    )
+  }
+
+  gain = GainNode(audio, gain: level())
+  chain.push(BiquadFilterNode(audio, type: :lowpass, frequency: 6000))
+  chain.push(ConvolverNode(audio, buffer: echo_buffer(audio), disable_normalization: true))
+  chain.push(gain)
+  chain.push(DynamicsCompressorNode(audio, threshold: -14, knee: 8, ratio: 16, attack: 0.002))
+  chain.push(audio.destination)
+  for i in 1..chain.size { chain[i - 1].connect(chain[i]) }
+  @output = gain
+}
+
+fn echo_buffer(audio: BaseAudioContext) -> AudioBuffer {
+  buffer = audio.create_buffer(2, sample_rate, sample_rate)
+  buffer.copy_to_channel(Float32Array(echoes.impulse_response(1)), 0)
+  buffer.copy_to_channel(Float32Array(echoes.impulse_response(2)), 1)
+  buffer
+}

@@ -1,0 +1,68 @@
+#!/usr/bin/env node
+// A page test's audio thread makes no samples, so this listens to the built page in a real browser.
+import { setTimeout as sleep } from "node:timers/promises"
+import { withTab } from "./support/chromium.mjs"
+
+// This runs in the page. It taps whatever goes to the speakers, and defines `listen`.
+function addMicrophone() {
+  const connect = AudioNode.prototype.connect
+  let analyser
+  AudioNode.prototype.connect = function (target, ...rest) {
+    if (target === this.context.destination) {
+      analyser = new AnalyserNode(this.context, { fftSize: 4096 })
+      connect.call(this, analyser)
+    }
+    return connect.call(this, target, ...rest)
+  }
+
+  // The pitch is given by the first shift at which the sound nearly matches itself.
+  function pitchOf(samples) {
+    const head = samples.subarray(0, 2048)
+    const energy = head.reduce((sum, sample) => sum + sample ** 2, 0)
+    const mismatch = shift => head.reduce((sum, sample, i) => sum + (sample - samples[i + shift]) ** 2, 0)
+    for (let shift = 40; shift < 1000; shift++) {
+      if (mismatch(shift) < energy / 10 && mismatch(shift) <= mismatch(shift + 1)) return 48000 / shift
+    }
+    return 0
+  }
+
+  window.listen = () => {
+    const samples = new Float32Array(4096)
+    analyser?.getFloatTimeDomainData(samples)
+    const headline = document.querySelector(".headline")?.textContent
+    return { headline, peak: Math.max(...samples.map(Math.abs)), hertz: pitchOf(samples) }
+  }
+}
+
+await withTab(process.env.SITE, async (url, send) => {
+  const key = (type, code) => send("Input.dispatchKeyEvent", { type, code, key: code })
+  const run = async expression =>
+    (await send("Runtime.evaluate", { expression, returnByValue: true, userGesture: true })).result.value
+
+  async function expect(what, holds, { isBowing = false } = {}) {
+    const start = Date.now()
+    let heard
+    while (Date.now() - start < 25_000) {
+      if (isBowing) await key("keyDown", (Date.now() - start) % 4000 < 2000 ? "ArrowRight" : "ArrowLeft")
+      await sleep(100)
+      heard = await run("window.listen?.()")
+      if (heard && holds(heard)) return console.log(`ok: ${what}`, heard)
+    }
+    throw Error(`expected that ${what}, but heard ${JSON.stringify(heard)}`)
+  }
+
+  const singsAt = expected => ({ headline, peak, hertz }) =>
+    headline === "Clean" && peak > 0.1 && peak < 1 && Math.abs(hertz / expected - 1) < 0.01
+
+  await send("Page.enable")
+  await send("Page.addScriptToEvaluateOnNewDocument", { source: `(${addMicrophone})()` })
+  await send("Page.navigate", { url })
+  await expect("the page opens", ({ headline }) => headline === "Bow lifted")
+  await expect("the open D sings", singsAt(146.8), { isBowing: true })
+  await key("keyDown", "Digit4")
+  await key("keyDown", "Digit2")
+  await expect("the higher of two fingers sings middle C", singsAt(261.6), { isBowing: true })
+  await expect("the sound ends with the bow", ({ headline, peak }) => headline === "Out of bow" && peak < 0.001)
+  await run(`[...document.querySelectorAll("button")].find(it => it.textContent === "Mute").click()`)
+  await expect("Mute leaves the judging on", ({ headline, peak }) => headline === "Clean" && peak < 0.001, { isBowing: true })
+})
