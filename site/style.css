@@ -49,3 +49,4 @@ h1, h2 { font-family: var(--font-heading); }
 .panel p { color: var(--faint); font-size: 0.8125rem; }
 
 kbd { margin-inline: 1px; padding: 0 0.3em; font: inherit; font-size: 0.75rem; }
+.panel svg[role="img"] { display: block; width: 100%; }

@@ -67,3 +67,19 @@ pub fn Stretch.slips_per_vibration(self) -> F64 {
   overdue = max(0, @current.length() - @period)
   F64(slips * @period) / F64(@finished_length + overdue)
 }
+
+// When each slip began and ended, in a recent window of this length. Like an oscilloscope's, the
+// window is lined up on the latest slip, so that a steady tone makes a still picture.
+pub fn Stretch.latest_slips(self, window: Int) -> List<(Int, Int)> {
+  is_overdue = @current.length() > @period * 3 / 2
+  var end = window + (if is_overdue { 0 } else { @current.length() + @period / 2 })
+  var slips = List<(Int, Int)>()
+  for cycle in reverse @finished + [@current] {
+    start = end - cycle.length()
+    (from, to) = (max(start, 0), min(start + cycle.slipped, window))
+    if from < to { slips.push((from, to)) }
+    end = start
+  }
+
+  slips.reversed()
+}

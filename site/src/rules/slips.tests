@@ -20,3 +20,14 @@ test "a stretch is full after 0.15 seconds" {
   stretch.record(false)
   expect stretch.is_full()
 }
+
+test "a steady tone's slips stand still, in the middle of each vibration" {
+  var stretch = repeating([(40, 360)])
+  play(edit stretch, [(40, each(0, 100, 300))])
+  expect stretch.latest_slips(1200) == [(200, 240), (600, 640), (1000, 1040)]
+}
+
+test "a string that never sticks shows one long slip, and one that never slips shows none" {
+  expect repeating([(400, 0)]).latest_slips(1200) == [(0, 1200)]
+  expect repeating([(0, 400)]).latest_slips(1200).is_empty()
+}

@@ -10,3 +10,7 @@
 .rate strong { color: var(--tone); font-size: 1.75rem; font-variant-numeric: tabular-nums; }
 .rate span { width: 3.4rem; font-size: 0.75rem; line-height: 1.15; }
 .advice strong { color: var(--ivory); }
+
+.vibration { fill: var(--well); }
+.slip { fill: var(--tone); }
+text { fill: var(--faint); font-size: 12px; text-anchor: middle; }

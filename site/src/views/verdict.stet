@@ -3,6 +3,9 @@ import ../rules/tone { Tone }
 import ../state/engine
 import ../state/player
 
+const vibrations_shown = 8
+const box_width = 44
+
 table name_of(tone: Tone) -> Str {
   :clean   => "Clean"
   :whistle => "Whistle"
@@ -42,6 +45,37 @@ pub view Verdict() {
       <h2 class="headline">{headline()}</h2>
       <p class="rate"><strong>{@rate}</strong>" "<span>"slips per vibration"</span></p>
     </header>
+    <SlipStrip/>
     <p class="advice"><strong>{@words.0}</strong>" {@words.1}"</p>
   </section>
+}
+
+// There's a box for each vibration, and a mark for each slip.
+view SlipStrip() {
+  live period = engine.report.stretch.period
+  live slips = engine.report.stretch.latest_slips(vibrations_shown * @period)
+  live scale = F64(box_width) / F64(@period)
+
+  <svg
+    viewBox="0 0 {vibrations_shown * box_width} 26"
+    role="img"
+    aria-label="{@slips.size.with_noun("slip", "slips")} in {vibrations_shown} vibrations"
+  >
+    for box in 0..vibrations_shown {
+      <rect class="vibration" x={box * box_width + 1} width={box_width - 2} height="26" rx="4"/>
+    }
+    for i, slip in @slips key i {
+      <rect
+        class="slip"
+        x={F64(slip.0) * @scale}
+        y="4"
+        width={max(1.0, F64(slip.1 - slip.0) * @scale)}
+        height="18"
+        rx="1"
+      />
+    }
+    if not player.bow.is_on_string {
+      <text x="50%" y="17">"Each box is a vibration. Each slip will leave a mark."</text>
+    }
+  </svg>
 }
