@@ -5,6 +5,7 @@ import ./state/keyboard
 import ./state/speaker
 import ./views/fingerboard { Fingerboard }
 import ./views/gauges { Gauges }
+import ./views/slow_motion { SlowMotion }
 import ./views/stage { Stage }
 import ./views/verdict { Verdict }
 
@@ -32,6 +33,7 @@ view Page() {
     </div>
     <div class="findings">
       <Verdict/>
+      <SlowMotion/>
     </div>
   </main>
 }

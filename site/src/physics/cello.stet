@@ -31,7 +31,7 @@ const ringing_time = 7 * sample_rate
 
 pub data Gesture { hand: Hand = Hand(), stroke: Stroke? = none, has_vibrato: Bool = false }
 
-pub data Report { note: Note, stretch: Stretch, samples_played: Int }
+pub data Report { note: Note, string: Waveguide, stretch: Stretch, samples_played: Int }
 
 type Voice { string: Waveguide, samples_to_ring: Int = 0 }
 
@@ -84,7 +84,9 @@ pub fn Cello.fill(edit self, edit block: [F32]) {
 }
 
 pub fn Cello.report(self) -> Report {
-  Report { note: @gesture.hand.note(), stretch: @stretch, samples_played: @samples_played }
+  note = @gesture.hand.note()
+  string = @voices[Int(note.string)].string
+  Report { note, string, stretch: @stretch, samples_played: @samples_played }
 }
 
 fn Cello.stroke_on(self, string: CelloString) -> Stroke? {

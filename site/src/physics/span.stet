@@ -34,3 +34,18 @@ fn Span.sent_ago(self, samples: F64) -> F64 {
   older = @sent[(@next + capacity - whole - 1) % capacity]
   newer + (older - newer) * (samples - F64(whole))
 }
+
+// How far the string is pulled aside, at a point from 0 at the bow to 1 at the far end. That's the
+// sum of the waves that have passed the point on their way out, and haven't yet come back to it.
+pub fn Span.displacement(self, round_trip: F64, along: F64) -> F64 {
+  outward = along * round_trip / 2.0
+  homeward = round_trip - outward
+  var total = 0.0
+  for age in outward.floor().to_int_clamped(0, capacity)..homeward.ceil()
+      .to_int_clamped(0, capacity) {
+    overlap = min(F64(age + 1), homeward) - max(F64(age), outward)
+    total += @sent[(@next + capacity - age - 1) % capacity] * overlap
+  }
+
+  total
+}

@@ -91,3 +91,37 @@ fn Contact.approach(edit self, target: Contact) {
 fn Waveguide.bridge_trip(self) -> F64 { @contact.place * @open_period }
 
 fn Waveguide.finger_trip(self) -> F64 { @contact.period - @bridge_trip() }
+
+// `along` is the distance from the bridge, as a share of the open string.
+pub data Point { along: F64, aside: F64 }
+
+pub fn Waveguide.point_under_bow(self) -> Point {
+  Point { along: @contact.place, aside: @bridge_side.displacement(@bridge_trip(), 0.0) }
+}
+
+// How much of the open string is free to vibrate.
+pub fn Waveguide.sounding_length(self) -> F64 { @contact.period / @open_period }
+
+// The string's outline, from the bridge to the finger.
+pub fn Waveguide.shape(self) -> List<Point> {
+  bow = @point_under_bow()
+  to_bow = List.filled_by(6, i => {
+    share = F64(i) / 6.0
+    Point {
+      along: bow.along * share,
+      aside: @bridge_side.displacement(@bridge_trip(), 1.0 - share),
+    }
+  })
+
+  // The finger's side loses its steady sideways pull along with its waves, so that's put back.
+  lost = bow.aside - @finger_side.displacement(@finger_trip(), 0.0)
+  to_finger = List.filled_by(61, i => {
+    share = F64(i) / 60.0
+    Point {
+      along: bow.along + (@sounding_length() - bow.along) * share,
+      aside: @finger_side.displacement(@finger_trip(), share) + lost * (1.0 - share),
+    }
+  })
+
+  to_bow + to_finger
+}

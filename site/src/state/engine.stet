@@ -8,6 +8,7 @@ import ../rules/bow { FrameTime, longest_frame }
 import ../rules/slips { sample_rate }
 import ../rules/tone { advise, judge }
 import ./player
+import ./projector
 import ./speaker
 
 // After this many microseconds with no new samples, the audio thread is taken to have stopped.
@@ -39,6 +40,8 @@ task run_frames {
     } else {
       play_silently(silent_cello.take() else Cello(), elapsed)
     }
+
+    projector.advance(@report, elapsed)
   }
 }
 

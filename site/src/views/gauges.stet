@@ -7,7 +7,7 @@ pub view Gauges() {
   live hair = (player.bow.hair_left() + 5_000) / 10_000
 
   <div class="gauges">
-    <label class="gauge pressure">
+    <div class="gauge pressure">
       <span>"Pressure " <kbd>"↑"</kbd><kbd>"↓"</kbd><small>"or scroll"</small></span>
       <b>"{player.bow.pressure}%"</b>
       <input
@@ -18,8 +18,8 @@ pub view Gauges() {
         value={player.bow.pressure}
         on.input={player.set_pressure(value)}
       />
-    </label>
-    <label class="gauge distance">
+    </div>
+    <div class="gauge distance">
       <span>"From the bridge"</span>
       <b>"{(F64(player.bow.distance) / 10.0).to_fixed(1)} cm"</b>
       <input
@@ -32,7 +32,7 @@ pub view Gauges() {
         on.keydown.up={event.stop_propagation()}
         on.keydown.down={event.stop_propagation()}
       />
-    </label>
+    </div>
     <div class="gauge speed">
       <span>"Speed " <kbd>"←"</kbd><kbd>"→"</kbd></span>
       <b>"{@speed} cm/s"</b>

@@ -1,0 +1,36 @@
+import test_tabs { css, open_tab, wait }
+
+import ../helpers { text_of }
+
+with test_tabs
+
+test "the example sticks and slips before anything is played" {
+  tab = open_tab("/")
+  expect text_of(tab, ".subject, .hold") == "An example, until you play|slipping"
+  before = tab.attribute(css(".slow-motion .wire"), "points")
+  wait(1s)
+  expect text_of(tab, ".hold") == "stuck to the bow"
+  expect tab.attribute(css(".slow-motion .wire"), "points") != before
+  wait(1100ms)
+  expect text_of(tab, ".hold") == "slipping"
+}
+
+test "the player's note is drawn with its finger and bow in place, and stays after the stroke" {
+  tab = open_tab("/")
+  tab.click("Vibrato")
+  tab.type("Pressure", "90")
+  tab.type("Distance from the bridge", "69")
+  tab.key_down("i")
+  tab.key_down("right")
+  wait(800ms)
+  tab.key_up("right")
+  tab.key_up("i")
+  wait(1s)
+  expect text_of(tab, ".subject") == "Your A3, 440 times slower"
+  expect tab.attribute(css(".slow-motion"), "data-tone") == "crunch"
+
+  // The string is 324 wide. The finger is a third of the way along, and the bow a tenth from the
+  // end.
+  expect tab.attribute(css(".finger"), "cx") == "121.8"
+  expect tab.attribute(css(".hold circle"), "cx") == "305.6"
+}
