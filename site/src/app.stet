@@ -1,10 +1,12 @@
 import icons { Icon }
+import widgets/dialog
 
 import ./state/engine
 import ./state/keyboard
 import ./state/speaker
 import ./views/fingerboard { Fingerboard }
 import ./views/gauges { Gauges }
+import ./views/map { ToneCharts }
 import ./views/slow_motion { SlowMotion }
 import ./views/stage { Stage }
 import ./views/verdict { Verdict }
@@ -34,7 +36,9 @@ view Page() {
     <div class="findings">
       <Verdict/>
       <SlowMotion/>
+      <ToneCharts/>
     </div>
+    <dialog.ConfirmDialog/>
   </main>
 }
 

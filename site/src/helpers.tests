@@ -18,3 +18,11 @@ pub fn drag(tab: BrowserTab, from: F64, to: F64, time: Duration, y: F64 = 181.0)
     wait(48ms)
   }
 }
+
+// Draws the bow with an arrow key, and then lifts it.
+pub fn stroke(tab: BrowserTab, arrow: Str, time: Duration) {
+  tab.key_down(arrow)
+  wait(time)
+  tab.key_up(arrow)
+  wait(50ms)
+}

@@ -10,6 +10,7 @@ import ../rules/tone { advise, judge }
 import ./player
 import ./projector
 import ./speaker
+import ./survey
 
 // After this many microseconds with no new samples, the audio thread is taken to have stopped.
 const longest_silence = 400_000
@@ -42,6 +43,7 @@ task run_frames {
     }
 
     projector.advance(@report, elapsed)
+    survey.observe(player.bow.stroke(), @tone, elapsed)
   }
 }
 

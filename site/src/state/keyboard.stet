@@ -6,8 +6,8 @@ import ./player { Driver }
 const pressure_step = 5
 
 table arrow_for(code: Str) -> Driver? {
-  "ArrowRight" => :arrow(250)
-  "ArrowLeft"  => :arrow(-250)
+  "ArrowRight" => :arrow(1)
+  "ArrowLeft"  => :arrow(-1)
   else         => none
 }
 
@@ -42,6 +42,7 @@ pub fn press(event: KeyEvent) {
   // A Mac doesn't report the keys that come up while Command is down.
   if event.meta { player.let_go() }
   if event.ctrl or event.alt or event.meta { return }
+  player.set_slow(event.shift)
   if finger_for(event.code) is some(finger) {
     if not event.repeat { player.press(finger) }
   } else if arrow_for(event.code) is some(arrow) {
@@ -58,6 +59,7 @@ pub fn press(event: KeyEvent) {
 }
 
 pub fn release(event: KeyEvent) {
+  player.set_slow(event.shift)
   if finger_for(event.code) is some(finger) { player.lift(finger) }
   if arrow_for(event.code) is some(arrow) { player.release_bow(arrow) }
 }

@@ -4,13 +4,18 @@ import ../rules/bow { Bow, FrameTime, farthest, heaviest, lightest, nearest }
 import ../rules/hand { Finger, Hand }
 import ../rules/notes { Note }
 
-// What has hold of the bow. An arrow key draws it steadily, in millimeters a second.
-pub type Driver = pointer(id: Int) | arrow(velocity: Int)
+// An arrow key draws the bow at one of these, in millimeters a second.
+const usual_speed = 250
+const slow_speed = 120
+
+// What has hold of the bow. An arrow's direction is 1 for a down-bow, and -1 for an up-bow.
+pub type Driver = pointer(id: Int) | arrow(direction: Int)
 
 pub var hand = Hand()
 pub var bow = Bow()
 pub var driver: Driver? = none
 pub var has_vibrato = true
+var arrow_speed = usual_speed
 
 pub fn gesture() -> Gesture {
   Gesture { hand: @hand, stroke: @bow.stroke(), has_vibrato: @has_vibrato }
@@ -49,8 +54,12 @@ pub fn set_pressure(pressure: Int) { @bow.pressure = pressure.clamp(lightest, he
 
 pub fn set_distance(distance: Int) { @bow.distance = distance.clamp(nearest, farthest) }
 
+pub fn set_slow(is_slow: Bool) {
+  @arrow_speed = if is_slow { slow_speed } else { usual_speed }
+}
+
 pub fn advance(elapsed: FrameTime) {
-  if @driver is some(:arrow(velocity)) { @bow.pull(velocity * elapsed / 1000) }
+  if @driver is some(:arrow(direction)) { @bow.pull(direction * @arrow_speed * elapsed / 1000) }
   @bow.advance(elapsed)
 }
 

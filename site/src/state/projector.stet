@@ -4,6 +4,7 @@ import ../physics/film { Film }
 import ../rules/bow { FrameTime, Stroke }
 import ../rules/notes { Note }
 import ../rules/slips { sample_rate }
+import ../rules/streak { Streak }
 import ../rules/tone { Tone, judge }
 
 // A new tone has to last this many microseconds to cut in. That way the picture doesn't flicker,
@@ -17,8 +18,7 @@ pub var film = example_film()
 // This is none while the example is showing.
 pub var subject: Subject? = none
 
-var candidate: Subject? = none
-var candidate_age = 0
+var streak = Streak<Subject>()
 
 fn example_film() -> Film {
   var cello = Cello(), block = List.filled(sample_rate / 2, F32(0.0))
@@ -30,11 +30,10 @@ fn example_film() -> Film {
 // The last film goes on looping after the bow is lifted, when there's time to look at it.
 pub fn advance(report: Report, elapsed: FrameTime) {
   sounding = judge(report.stretch).map(tone => Subject { note: report.note, tone })
-  @candidate_age = if sounding == @candidate { @candidate_age + elapsed } else { 0 }
-  @candidate = sounding
+  @streak.observe(sounding, elapsed)
 
   has_ended = @film.advance(F64(elapsed) / 1e6)
-  if sounding is none or @candidate_age < steady_time { return }
+  if sounding is none or @streak.age < steady_time { return }
   if has_ended or sounding != @subject {
     @film = Film(report.string)
     @subject = sounding
