@@ -6,6 +6,7 @@ import ./state/keyboard
 import ./state/speaker
 import ./views/fingerboard { Fingerboard }
 import ./views/gauges { Gauges }
+import ./views/lesson { LessonBar }
 import ./views/map { ToneCharts }
 import ./views/slow_motion { SlowMotion }
 import ./views/stage { Stage }
@@ -30,6 +31,7 @@ view Page() {
       <SoundButton/>
     </header>
     <div class="instrument">
+      <LessonBar/>
       <section class="bowing" aria-label="Bow"><Stage/><Gauges/></section>
       <Fingerboard/>
     </div>

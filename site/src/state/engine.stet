@@ -4,10 +4,12 @@ import browser
 import sound
 
 import ../physics/cello { Cello }
+import ../rules/attempt { Playing }
 import ../rules/bow { FrameTime, longest_frame }
 import ../rules/slips { sample_rate }
 import ../rules/tone { advise, judge }
 import ./player
+import ./practice
 import ./projector
 import ./speaker
 import ./survey
@@ -44,7 +46,12 @@ task run_frames {
 
     projector.advance(@report, elapsed)
     survey.observe(player.bow.stroke(), @tone, elapsed)
+    practice.observe(playing(), elapsed)
   }
+}
+
+fn playing() -> Playing? {
+  Playing { note: @report.note, tone: try @tone, distance: player.bow.distance }
 }
 
 fn play_silently(take cello: Cello, elapsed: FrameTime) -> Cello {

@@ -37,6 +37,7 @@ label { font-size: 0.8125rem; }
 .key:hover span { border-color: var(--faint); }
 .key[aria-pressed="true"] span { border-color: var(--ivory); background: #54463a; }
 .key.sounding span { background: var(--ivory); color: #1a1512; }
+.key.wanted span { outline: 2px solid var(--clean); outline-offset: 1px; }
 
 @media (width < 37rem) {
   .hint, .key small { display: none; }

@@ -3,6 +3,7 @@ import ../rules/hand { Finger }
 import ../rules/notes { CelloString, Note, highest_stop }
 import ../state/keyboard
 import ../state/player
+import ../state/practice
 
 pub view Fingerboard() {
   live note = player.hand.note()
@@ -48,6 +49,7 @@ view Key(note: Note) {
   <button
     class="plain key"
     class.sounding={note == player.hand.note()}
+    class.wanted={note == practice.attempt.next_note()}
     tabindex="-1"
     aria-label="{note.name()} on the {note.string.letter} string"
     aria-pressed={player.hand.is_holding(note)}
