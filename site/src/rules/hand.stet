@@ -2,7 +2,7 @@
 import ./notes { CelloString, Note, Stop }
 
 // What keeps a finger down. A mouse can't hold a note and bow at once, so its click pins one.
-pub type Holder = keyboard | touch(id: Int) | pin
+pub type Holder = keyboard | touch(id: Int) | pin | teacher
 
 pub data Finger { note: Note, holder: Holder }
 

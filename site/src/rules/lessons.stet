@@ -7,7 +7,7 @@ pub type Goal = hold(tone: Tone, seconds: Int, within: Distance) | tune(List<Not
 
 pub table Lesson | title: Str           | instruction: Str {
   sing           | "Make it sing"       | "Drag the bow steadily sideways, and keep it clean for a second."
-  whistle        | "Make it whistle"    | "Take the pressure off, or bow fast beside the bridge."
+  whistle        | "Make it whistle"    | "Take nearly all the pressure off, and bow fast beside the bridge."
   crunch         | "Make it crunch"     | "Lean on the bow, and draw it slowly."
   long_bow       | "Save your bow"      | "Sing for three seconds. Start at one end, slow and light."
   near_bridge    | "Sing by the bridge" | "Stay within 4 cm of it. That takes more weight and less speed."

@@ -45,13 +45,16 @@ task run_frames {
     }
 
     projector.advance(@report, elapsed)
-    survey.observe(player.bow.stroke(), @tone, elapsed)
-    practice.observe(playing(), elapsed)
+    give_credit(elapsed)
   }
 }
 
-fn playing() -> Playing? {
-  Playing { note: @report.note, tone: try @tone, distance: player.bow.distance }
+// The map and the lessons only count the player's own bowing.
+fn give_credit(elapsed: FrameTime) {
+  own_tone = if player.is_watching { none } else { @tone }
+  playing = own_tone.map(heard => Playing { note: @report.note, tone: heard, distance: player.bow.distance })
+  survey.observe(player.bow.stroke(), own_tone, elapsed)
+  practice.observe(playing, elapsed)
 }
 
 fn play_silently(take cello: Cello, elapsed: FrameTime) -> Cello {

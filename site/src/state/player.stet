@@ -1,6 +1,7 @@
 // What the player's two hands are doing.
 import ../physics/cello { Gesture }
 import ../rules/bow { Bow, FrameTime, farthest, heaviest, lightest, nearest }
+import ../rules/demonstration { Move }
 import ../rules/hand { Finger, Hand }
 import ../rules/notes { Note }
 
@@ -9,19 +10,25 @@ const usual_speed = 250
 const slow_speed = 120
 
 // What has hold of the bow. An arrow's direction is 1 for a down-bow, and -1 for an up-bow.
-pub type Driver = pointer(id: Int) | arrow(direction: Int)
+pub type Driver = pointer(id: Int) | arrow(direction: Int) | teacher
 
 pub var hand = Hand()
 pub var bow = Bow()
 pub var driver: Driver? = none
 pub var has_vibrato = true
 var arrow_speed = usual_speed
+var teacher_velocity = 0
+
+pub live is_watching = @driver == Driver.teacher
 
 pub fn gesture() -> Gesture {
   Gesture { hand: @hand, stroke: @bow.stroke(), has_vibrato: @has_vibrato }
 }
 
-pub fn press(finger: Finger) { @hand.press(finger) }
+pub fn press(finger: Finger) {
+  stop_watching()
+  @hand.press(finger)
+}
 
 pub fn lift(finger: Finger) { @hand.lift(finger) }
 
@@ -29,12 +36,13 @@ pub fn lift(finger: Finger) { @hand.lift(finger) }
 pub fn toggle_pin(note: Note) {
   pinned: Finger? = copy @hand.fingers.first_where(finger => finger.holder == :pin)
   if pinned is some(finger) { @hand.lift(finger) }
-  if pinned?.note != note { @hand.press(Finger { note, holder: :pin }) }
+  if pinned?.note != note { press(Finger { note, holder: :pin }) }
 }
 
 pub fn set_vibrato(is_on: Bool) { @has_vibrato = is_on }
 
 pub fn take_bow(new_driver: Driver) {
+  stop_watching()
   @driver = new_driver
   @bow.land()
 }
@@ -59,9 +67,25 @@ pub fn set_slow(is_slow: Bool) {
 }
 
 pub fn advance(elapsed: FrameTime) {
-  if @driver is some(:arrow(direction)) { @bow.pull(direction * @arrow_speed * elapsed / 1000) }
+  velocity = match @driver {
+    some(:arrow(direction)) => direction * @arrow_speed
+    some(:teacher) => @teacher_velocity
+    some(:pointer(_)) | none => 0
+  }
+
+  @bow.pull(velocity * elapsed / 1000)
   @bow.advance(elapsed)
 }
+
+pub fn follow_teacher(move: Move) {
+  @hand.lift_all()
+  @hand.press(Finger { note: move.note, holder: :teacher })
+  @bow.pressure = move.stroke.pressure
+  @bow.distance = move.stroke.distance
+  @teacher_velocity = move.stroke.velocity
+}
+
+pub fn stop_watching() { if @is_watching { let_go() } }
 
 pub fn let_go() {
   @driver = none

@@ -5,6 +5,7 @@ import storage
 import ../rules/attempt { Attempt, Playing }
 import ../rules/bow { FrameTime }
 import ../rules/lessons { Lesson }
+import ./player
 
 data Record { passed: List<Lesson> = [] }
 Record is Json
@@ -20,6 +21,7 @@ task resume {
 }
 
 pub fn open(chosen: Lesson) {
+  player.stop_watching()
   @lesson = chosen
   @attempt = Attempt(chosen.goal())
 }

@@ -1,13 +1,24 @@
 // The lesson's task, and how it's going.
+import icons { Icon }
+
 import ../rules/lessons { Lesson }
 import ../rules/notes { Note }
 import ../state/keyboard
+import ../state/player
 import ../state/practice
+import ../state/teacher
 
 pub view LessonBar() {
   <section class="panel lesson" aria-label="Lesson" class.done={practice.attempt.is_done()}>
     <header>
       <h2>{practice.lesson.title}</h2>
+      <button
+        class="small"
+        on.click={if player.is_watching { player.let_go() } else { teacher.show() }}
+      >
+        <Icon name={if player.is_watching { icons.square } else { icons.play }}/>
+        if player.is_watching { "Stop" } else { "Show me" }
+      </button>
       <nav aria-label="Lessons">
         for lesson in Lesson.all { <Step lesson={lesson}/> }
       </nav>

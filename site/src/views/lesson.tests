@@ -1,10 +1,11 @@
-import test_tabs { css, open_tab }
+import test_tabs { css, open_tab, wait }
 
-import ../helpers { stroke, text_of }
+import ../helpers { stage, stroke, text_of }
 
 with test_tabs
 
 test "a second of singing passes the first lesson, and a later visit starts at the second" {
+  set_time_limit(2m)
   tab = open_tab("/")
   stroke(tab, "left", 1s)
   expect not tab.is_visible("You did it.")
@@ -18,6 +19,7 @@ test "a second of singing passes the first lesson, and a later visit starts at t
 }
 
 test "a tune shows its keys, moves on as each note sings, and can be played again" {
+  set_time_limit(2m)
   tab = open_tab("/")
   tab.click("Cross the strings")
   expect text_of(tab, ".tune li") == "C Z|G A|D Q|A 1"
@@ -31,4 +33,25 @@ test "a tune shows its keys, moves on as each note sings, and can be played agai
   expect tab.is_visible("You did it.")
   tab.click("Again")
   expect text_of(tab, ".next") == "C Z"
+}
+
+test "the teacher plays the lesson, and earns the player nothing" {
+  set_time_limit(2m)
+  tab = open_tab("/")
+  tab.click("Show me")
+  wait(1800ms)
+  expect text_of(tab, ".headline") == "Clean"
+  wait(400ms)
+  expect text_of(tab, ".headline, .found") == "Bow lifted|0 combinations"
+  expect tab.is_visible("Show me") and not tab.is_visible("You did it.")
+}
+
+test "the teacher stops for the button, a finger, the pointer or another lesson" {
+  tab = open_tab("/")
+  tab.click("Ode to Joy")
+  tab.click("Show me")
+  expect text_of(tab, ".note") == "F♯3 185 Hz"
+  tab.click(each("Stop", "D3 on the D string", stage(), "Climb a scale"))
+  wait(800ms)
+  expect text_of(tab, ".note, .headline") == "D3 147 Hz|Bow lifted"
 }

@@ -36,6 +36,7 @@ fn follow(event: PointerEvent) {
 }
 
 fn land(event: PointerEvent) {
+  player.stop_watching()
   if event.button != 0 or player.driver is not none { return }
   follow(event)
   player.take_bow(:pointer(event.id))
