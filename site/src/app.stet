@@ -6,6 +6,7 @@ import ./state/keyboard
 import ./state/speaker
 import ./views/fingerboard { Fingerboard }
 import ./views/gauges { Gauges }
+import ./views/help { Help }
 import ./views/lesson { LessonBar }
 import ./views/map { ToneCharts }
 import ./views/slow_motion { SlowMotion }
@@ -28,6 +29,7 @@ view Page() {
     <header class="masthead">
       <h1>"First Cello Bow"</h1>
       <p>"A string can sing, whistle or crunch. Find where the good tone lies."</p>
+      <Help/>
       <SoundButton/>
     </header>
     <div class="instrument">

@@ -20,3 +20,14 @@
 .glow, .blur, .bow { transition: fill 120ms, stroke 120ms, opacity 120ms; }
 .lifted .glow { opacity: 0; }
 .lifted .bow { opacity: 0.85; --bow-height: 16px; }
+
+.cue, .invitation { font-size: 18px; font-weight: 600; text-anchor: middle; pointer-events: none; }
+.cue rect { fill: var(--tone); }
+.cue text { fill: #1a1512; }
+.invitation rect { fill: #120d0ae6; stroke: var(--clean); }
+.invitation text { fill: var(--ivory); }
+.for-touch { display: none; }
+@media (pointer: coarse) {
+  .for-touch { display: inline; }
+  .for-mouse { display: none; }
+}

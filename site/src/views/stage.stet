@@ -3,6 +3,7 @@ import ../rules/bow { hair_length, heaviest }
 import ../rules/notes { CelloString }
 import ../state/engine
 import ../state/player
+import ../state/speaker
 import ./woodwork { bridge_y, center_x, stage_height, stage_width }
 
 // A unit of the drawing is a millimeter of the bow. The cello is drawn larger, to give room to aim.
@@ -78,8 +79,35 @@ pub view Stage() {
       <g class="bow" transform="translate({F64(player.bow.place) / 1000.0} 0)">
         <woodwork.BowStick/>
       </g>
+      if cue() is some(words) { <Cue words={words}/> }
     </g>
+    if speaker.context is none and not player.bow.is_on_string { <Invitation/> }
   </svg>
+}
+
+fn cue() -> Text? {
+  if player.bow.has_run_out() { return "turn back" }
+  if engine.tone == :clean { return "singing" }
+  match try engine.advice {
+    :press_more => "press more"
+    :press_less => "press less"
+  }
+}
+
+// The player's eyes are on the bow, so the advice is repeated there.
+view Cue(words: Str) {
+  <g class="cue">
+    <rect x="-62" y="26" width="124" height="30" rx="15"/>
+    <text y="47">{words}</text>
+  </g>
+}
+
+view Invitation() {
+  <g class="invitation" transform="translate({center_x} 372)">
+    <rect x="-200" y="-19" width="400" height="38" rx="19"/>
+    <text class="for-mouse" y="6">"← Press on the cello and drag →"</text>
+    <text class="for-touch" y="6">"Tap once for sound, then drag sideways"</text>
+  </g>
 }
 
 view StringOnCello(string: CelloString) {

@@ -20,9 +20,9 @@ test "the same drag whistles beside the bridge, and a slow one crunches" {
   tab = open_tab("/")
   set_down(tab, 300.0, y: 265.0)
   drag(tab, 300.0, 500.0, 800ms, y: 265.0)
-  expect text_of(tab, ".headline, .advice strong") == "Whistle|Press more."
+  expect text_of(tab, ".cue, .headline, .advice strong") == "press more|Whistle|Press more."
   drag(tab, 500.0, 570.0, 800ms, y: 140.0)
-  expect text_of(tab, ".headline, .advice strong") == "Crunch|Press less."
+  expect text_of(tab, ".cue, .headline, .advice strong") == "press less|Crunch|Press less."
 }
 
 test "a hovering bow follows the pointer in silence" {
@@ -40,7 +40,7 @@ test "the bow runs out though the pointer goes on, and sings again on the way ba
   tab = open_tab("/")
   set_down(tab, 680.0)
   drag(tab, 680.0, 880.0, 800ms)
-  expect text_of(tab, ".headline, .advice strong") == "Out of bow|Turn back."
+  expect text_of(tab, ".cue, .headline, .advice strong") == "turn back|Out of bow|Turn back."
   drag(tab, 880.0, 680.0, 800ms)
   expect text_of(tab, ".headline") == "Clean"
 }

@@ -13,4 +13,4 @@
 
 .vibration { fill: var(--well); }
 .slip { fill: var(--tone); }
-text { fill: var(--faint); font-size: 12px; text-anchor: middle; }
+text { fill: var(--faint); stroke: var(--well); stroke-width: 8; paint-order: stroke; font-size: 12px; text-anchor: middle; }

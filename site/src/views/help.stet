@@ -1,0 +1,54 @@
+import widgets/dialog
+
+import ../state/player
+
+pub view Help() {
+  var is_open = false
+
+  fn open() {
+    // The page doesn't hear the keys while a dialog is open.
+    player.let_go()
+    @is_open = true
+  }
+
+  <button class="ghost small" on.click={open()}>"Help"</button>
+  if @is_open {
+    <dialog.Dialog aria-label="Help" on.close={@is_open = false}>
+      <div class="stack">
+        <Controls/>
+        <Explanation/>
+        <button class="primary" on.click={@is_open = false}>"Back to the cello"</button>
+      </div>
+    </dialog.Dialog>
+  }
+}
+
+view Controls() {
+  <h2 tabindex="-1" autofocus>"How to play"</h2>
+  <dl>
+    <dt>"Bow"</dt>
+    <dd>"Drag sideways on the cello. Or hold ← or →, with Shift for a slow bow."</dd>
+    <dt>"Distance"</dt>
+    <dd>"Drag lower on the cello to come nearer the bridge."</dd>
+    <dt>"Pressure"</dt>
+    <dd>"Use ↑ and ↓, the slider, or the wheel over the cello."</dd>
+    <dt>"Notes"</dt>
+    <dd>"Z, A, Q and 1 choose a string. Hold the keys to their right to put fingers on it."</dd>
+  </dl>
+}
+
+view Explanation() {
+  <h2>"Why a string sings"</h2>
+  <p>
+    "Sticky hair drags the string aside until it slips back, and then catches it again. The page "
+    "counts those slips over the last 0.15 seconds."
+  </p>
+  <dl>
+    <dt data-tone="clean">"Clean"</dt>
+    <dd>"There’s just one slip in every vibration."</dd>
+    <dt data-tone="whistle">"Whistle"</dt>
+    <dd>"The hair loses its grip too soon, so it needs more pressure."</dd>
+    <dt data-tone="crunch">"Crunch"</dt>
+    <dd>"The hair holds on too long, so it needs less."</dd>
+  </dl>
+}
