@@ -3,6 +3,8 @@
 @palette { color: #e9b04e; gray: warm }
 
 :root {
+  --font-size: 0.9rem;
+  --spacing: 0.25rem;
   --font-heading: "Iowan Old Style", "Palatino Linotype", Palatino, Georgia, serif;
   --ivory: #f6ecda;
   --faint: #b3a594;
@@ -23,12 +25,11 @@ html, body, .studio { background: #120d0a; }
 h1, h2, p { margin: 0; }
 h1, h2 { font-family: var(--font-heading); }
 
-/* The width follows the window's height, so that both hands' parts are on screen at once. */
 .studio {
   display: grid;
-  grid-template-columns: minmax(0, 1fr) minmax(24rem, 31%);
+  grid-template-columns: minmax(0, 1fr) 25rem;
   gap: 0.75rem;
-  max-width: max(62rem, 100dvh * 2.9 - 66rem);
+  max-width: 80rem;
   margin-inline: auto;
   padding: 0.75rem 1rem;
   color: var(--ivory);
@@ -43,10 +44,31 @@ h1, h2 { font-family: var(--font-heading); }
 .panel, .bowing { border: 1px solid var(--line); border-radius: 12px; background: var(--panel); }
 .bowing { overflow: hidden; }
 
-.panel { display: grid; gap: 0.5rem; padding: 0.75rem 1rem; }
+.panel { display: grid; grid-template-columns: minmax(0, 1fr); gap: 0.5rem; padding: 0.75rem 1rem; }
 .panel > header { display: flex; align-items: baseline; justify-content: space-between; gap: 0.75rem; }
 .panel h2 { font-size: 1.1rem; font-weight: 500; }
-.panel p { color: var(--faint); font-size: 0.8125rem; }
+.panel p { color: var(--faint); font-size: 0.875rem; }
 
 kbd { margin-inline: 1px; padding: 0 0.3em; font: inherit; font-size: 0.75rem; }
 .panel svg[role="img"] { display: block; width: 100%; }
+
+/* The whole page is scaled to the window, since nobody can scroll with both hands on a cello. */
+@media (width >= 62rem) {
+  :root { font-size: clamp(0.78rem, min(100dvh / 51, 100vw / 80), 1.5rem); }
+}
+
+@media (width < 62rem) {
+  .studio { grid-template-columns: minmax(0, 1fr); }
+}
+
+@media (46rem <= width < 62rem) {
+  .findings { display: grid; grid-template-columns: 1fr 1fr; }
+  .findings > :last-child { grid-area: 1 / 2 / span 2; }
+}
+
+@media (width < 46rem) {
+  .studio { padding-inline: 0.5rem; }
+  .masthead { gap: 0; }
+  .masthead h1 { flex: 1; }
+  .masthead p { display: none; }
+}

@@ -23,10 +23,10 @@
 .low b { color: var(--crunch); }
 .low .bar div { background: var(--crunch); }
 
-@media (width < 76rem), (height < 49rem) {
+@media (width < 54rem) {
   .gauges { grid-template-columns: 1fr 1.2fr 1fr 1fr; column-gap: 1rem; }
   .gauge kbd, .gauge small { display: none; }
 }
-@media (width < 37rem) {
+@media (width < 46rem) {
   .gauges { grid-template-columns: 1fr 1fr; }
 }

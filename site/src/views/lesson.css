@@ -42,14 +42,10 @@ progress { width: 16.8rem; margin: 0; }
 .tune .played { border-color: transparent; background: #57421a; color: var(--clean); }
 .tune .next { border-color: var(--clean); box-shadow: 0 0 0 1px var(--clean); }
 
-@media (width < 76rem), (height < 49rem) {
-  .tune li { width: 1.5rem; }
-  progress { width: 8rem; }
-}
-@media (width < 37rem) {
+@media (width < 46rem) {
   .panel > header { flex-wrap: wrap; gap: 0.4rem; }
   nav { order: -1; justify-content: space-between; width: 100%; }
-  .task { flex-wrap: wrap; align-content: space-between; height: 4.5rem; }
+  .task { flex-wrap: wrap; align-content: space-between; height: 4rem; }
   .task p { flex-basis: 100%; }
   .tune, progress { gap: 1px; width: 100%; }
   .tune small { display: none; }

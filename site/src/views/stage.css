@@ -17,9 +17,9 @@
 .bowed text { fill: #1a1512; }
 
 .glow { fill: var(--tone); fill-opacity: 0.4; stroke: var(--tone); stroke-width: 2; }
-.glow, .blur, .bow { transition: fill 120ms, stroke 120ms, opacity 120ms; }
+.glow, .blur { transition: fill 120ms, stroke 120ms, opacity 120ms; }
 .lifted .glow { opacity: 0; }
-.lifted .bow { opacity: 0.85; --bow-height: 16px; }
+.lifted .bow { --bow-height: 16px; }
 
 .cue, .invitation { font-size: 18px; font-weight: 600; text-anchor: middle; pointer-events: none; }
 .cue rect { fill: var(--tone); }
@@ -30,4 +30,9 @@
 @media (pointer: coarse) {
   .for-touch { display: inline; }
   .for-mouse { display: none; }
+}
+
+/* A phone crops the cello's sides, and so gives its whole width to the length of the hair. */
+@media (width < 37rem) {
+  .stage { width: 150%; max-width: none; margin-left: -25%; }
 }

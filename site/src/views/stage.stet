@@ -103,7 +103,7 @@ view Cue(words: Str) {
 }
 
 view Invitation() {
-  <g class="invitation" transform="translate({center_x} 372)">
+  <g class="invitation" transform="translate({center_x} 226)">
     <rect x="-200" y="-19" width="400" height="38" rx="19"/>
     <text class="for-mouse" y="6">"← Press on the cello and drag →"</text>
     <text class="for-touch" y="6">"Tap once for sound, then drag sideways"</text>

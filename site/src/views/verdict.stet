@@ -22,12 +22,12 @@ fn headline() -> Text {
 // What to do, and then some more about it.
 fn guidance() -> (Text, Text) {
   match engine.advice {
-    some(:press_more) => ("Press more.", "Or slow down, or move away from the bridge.")
-    some(:press_less) => ("Press less.", "Or speed up, or move toward the bridge.")
+    some(:press_more) => ("Press more.", "Or slow down, or back off the bridge.")
+    some(:press_less) => ("Press less.", "Or speed up, or go nearer the bridge.")
     none if engine.tone == :clean => ("It’s singing.", "Keep the bow just like this.")
     none if player.bow.has_run_out() => ("Turn back.", "There’s no more hair in that direction.")
     none if not player.bow.is_on_string =>
-      ("Drag sideways.", "Press on the cello to set the bow down.")
+      ("Drag sideways.", "Press on the cello to start.")
     none => ("Draw it steadily.", "The string needs a moment to settle.")
   }
 }
