@@ -27,16 +27,27 @@ pub fn gesture() -> Gesture {
 
 pub fn press(finger: Finger) {
   stop_watching()
+
+  // A finger left pinned on another string would pull the bow back there.
+  if pinned_note()?.string != finger.note.string { unpin() }
   @hand.press(finger)
 }
 
 pub fn lift(finger: Finger) { @hand.lift(finger) }
 
-// Only one finger is pinned at a time, so that clicking a lower note is enough to hear it.
+// Only one finger is pinned at a time, so that clicking a lower note is enough to hear it. An open
+// string needs no finger, so a click there just moves the bow.
 pub fn toggle_pin(note: Note) {
-  pinned: Finger? = copy @hand.fingers.first_where(finger => finger.holder == :pin)
-  if pinned is some(finger) { @hand.lift(finger) }
-  if pinned?.note != note { press(Finger { note, holder: :pin }) }
+  was_pinned = pinned_note() == note
+  unpin()
+  press(Finger { note, holder: :pin })
+  if was_pinned or note.stop == 0 { unpin() }
+}
+
+fn pinned_note() -> Note? { @hand.fingers.first_where(finger => finger.holder == :pin)?.note }
+
+fn unpin() {
+  if pinned_note() is some(note) { @hand.lift(Finger { note, holder: :pin }) }
 }
 
 pub fn set_vibrato(is_on: Bool) { @has_vibrato = is_on }

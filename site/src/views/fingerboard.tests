@@ -77,3 +77,21 @@ test "no finger is left down by a shortcut, or by leaving the tab" {
   tab.show()
   expect tab.count(css(".key[aria-pressed=true]")) == 0
 }
+
+test "a key chooses its string even after a click on another" {
+  tab = open_tab("/")
+  tab.click(each("B3 on the A string", css(".letter", text: "A")))
+  expect text_of(tab, ".stage .bowed") == "A"
+  tab.press("z")
+  expect text_of(tab, ".note") == "C2 65 Hz"
+}
+
+test "a held key stays down while the mouse goes from a slider to the cello" {
+  tab = open_tab("/")
+  tab.focus("Pressure")
+  tab.key_down("e")
+  tab.click(stage())
+  expect text_of(tab, ".note") == "E3 165 Hz"
+  tab.key_up("e")
+  expect text_of(tab, ".note") == "D3 147 Hz"
+}

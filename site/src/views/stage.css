@@ -10,6 +10,7 @@
 
 .wire { fill: none; stroke: #a9a196; }
 .blur { fill: var(--tone); opacity: 0.45; }
+.letter { cursor: pointer; }
 .string circle { fill: #1a1512; stroke: #5b5048; }
 .string text { fill: #b9aea3; font-size: 14px; font-weight: 600; text-anchor: middle; }
 .bowed .wire { stroke: #fffaf0; }

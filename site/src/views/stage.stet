@@ -1,6 +1,6 @@
 // The cello from the end of the fingerboard to the bridge, where the pointer draws the bow.
 import ../rules/bow { hair_length, heaviest }
-import ../rules/notes { CelloString }
+import ../rules/notes { CelloString, Note }
 import ../state/engine
 import ../state/player
 import ../state/speaker
@@ -127,7 +127,15 @@ view StringOnCello(string: CelloString) {
       d="M 0 0 V {bridge_y} L {(center_x - string_x(string)) * 0.2} {stage_height}"
       stroke-width={4.2 - 0.75 * F64(Int(string))}
     />
-    <circle cy="30" r="12"/>
-    <text y="35">{string.letter}</text>
+    <g
+      class="letter"
+      on.pointerdown={
+        event.stop_propagation()
+        player.toggle_pin(Note { string })
+      }
+    >
+      <circle cy="30" r="15"/>
+      <text y="35">{string.letter}</text>
+    </g>
   </g>
 }
