@@ -36,7 +36,7 @@ pub fn Stretch.record(edit self, is_slipping: Bool) {
     @finished == old @finished and @current.length() == old @current.length() + 1
   }
 
-  claim is_slipping or @current.stuck == old @current.stuck + 1
+  claim @current.stuck == (if is_slipping { 0 } else { old @current.stuck + 1 })
 
   if is_slipping and @current.stuck > 0 { @finish_cycle() }
   if is_slipping { @current.slipped += 1 } else { @current.stuck += 1 }
@@ -45,8 +45,10 @@ pub fn Stretch.record(edit self, is_slipping: Bool) {
 fn Stretch.finish_cycle(edit self) {
   claim @finished.last() == old @current and @current == Cycle {}
 
-  // Nothing is forgotten while it's part of the recent stretch.
-  claim @finished_length >= stretch_length or @finished == old @finished + [old @current]
+  // Only the oldest cycles are forgotten, and none while it's part of the recent stretch.
+  spec history = old @finished + [old @current]
+  claim @finished.size <= history.size and @finished == history[history.size - @finished.size..]
+  claim @finished_length >= stretch_length or @finished == history
 
   length = @current.length()
   while @finished.first() is some(oldest) {

@@ -42,6 +42,12 @@ fn any_cycle(stretch: Stretch, fits: fn(Cycle) -> Bool) -> Bool {
 pub fn judge(stretch: Stretch) -> Tone? {
   claim (result == :clean) == has_one_slip_per_vibration(stretch)
 
+  // Someone who simply counted a clean tone's slips would find as many as it had vibrations.
+  spec expected_length = stretch.finished.size * stretch.period
+  claim if result == :clean {
+    31 * expected_length <= 32 * stretch.finished_length <= 33 * expected_length
+  }
+
   period = stretch.period
   if not stretch.is_full() { return none }
   if keeps_time(stretch, stretch.finished) { return :clean }

@@ -52,7 +52,12 @@ task run_frames {
 // The map and the lessons only count the player's own bowing.
 fn give_credit(elapsed: FrameTime) {
   own_tone = if player.is_watching { none } else { @tone }
-  playing = own_tone.map(heard => Playing { note: @report.note, tone: heard, distance: player.bow.distance })
+  playing = own_tone.map(heard => Playing {
+    note: @report.note,
+    tone: heard,
+    distance: player.bow.distance,
+  })
+
   survey.observe(player.bow.stroke(), own_tone, elapsed)
   practice.observe(playing, elapsed)
 }

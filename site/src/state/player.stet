@@ -44,7 +44,9 @@ pub fn toggle_pin(note: Note) {
   if was_pinned or note.stop == 0 { unpin() }
 }
 
-fn pinned_note() -> Note? { @hand.fingers.first_where(finger => finger.holder == :pin)?.note }
+fn pinned_note() -> Note? {
+  @hand.fingers.first_where(finger => finger.holder == :pin)?.note
+}
 
 fn unpin() {
   if pinned_note() is some(note) { @hand.lift(Finger { note, holder: :pin }) }
@@ -96,7 +98,9 @@ pub fn follow_teacher(move: Move) {
   @teacher_velocity = move.stroke.velocity
 }
 
-pub fn stop_watching() { if @is_watching { let_go() } }
+pub fn stop_watching() {
+  if @is_watching { let_go() }
+}
 
 pub fn let_go() {
   @driver = none

@@ -26,8 +26,7 @@ fn guidance() -> (Text, Text) {
     some(:press_less) => ("Press less.", "Or speed up, or go nearer the bridge.")
     none if engine.tone == :clean => ("It’s singing.", "Keep the bow just like this.")
     none if player.bow.has_run_out() => ("Turn back.", "There’s no more hair in that direction.")
-    none if not player.bow.is_on_string =>
-      ("Drag sideways.", "Press on the cello to start.")
+    none if not player.bow.is_on_string => ("Drag sideways.", "Press on the cello to start.")
     none => ("Draw it steadily.", "The string needs a moment to settle.")
   }
 }
