@@ -11,6 +11,7 @@ function addMicrophone() {
     if (target === this.context.destination) {
       analyser = new AnalyserNode(this.context, { fftSize: 4096 })
       connect.call(this, analyser)
+      window.audio = this.context
     }
     return connect.call(this, target, ...rest)
   }
@@ -62,6 +63,15 @@ await withTab(process.env.SITE, async (url, send) => {
   await key("keyDown", "Digit4")
   await key("keyDown", "Digit2")
   await expect("the higher of two fingers sings middle C", singsAt(261.6), { isBowing: true })
+
+  // The system can take the sound away in the middle of a note, as it does for a phone call.
+  await run("audio.resume = async () => {}; audio.suspend()")
+  await expect("the verdict doesn't freeze with the sound", ({ headline }) => headline === "Out of bow")
+  await expect("the judging goes on in silence", ({ headline }) => headline === "Clean", { isBowing: true })
+  await run("delete audio.resume")
+  await key("keyUp", "Digit4")
+  await expect("a key brings the sound back, on B flat", singsAt(233.1), { isBowing: true })
+
   await expect("the sound ends with the bow", ({ headline, peak }) => headline === "Out of bow" && peak < 0.001)
   await run(`[...document.querySelectorAll("button")].find(it => it.textContent === "Mute").click()`)
   await expect("Mute leaves the judging on", ({ headline, peak }) => headline === "Clean" && peak < 0.001, { isBowing: true })

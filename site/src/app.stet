@@ -48,7 +48,7 @@ view Page() {
 
 view SoundButton() {
   if engine.has_no_sound {
-    <span class="badge warning">"This browser won’t play the sound here"</span>
+    <span class="badge warning">"No sound here"</span>
   } else {
     <button class="ghost small" on.click={speaker.toggle_mute()}>
       <Icon name={if speaker.is_muted { icons.volume_x } else { icons.volume_2 }}/>

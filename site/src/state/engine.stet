@@ -14,15 +14,18 @@ import ./projector
 import ./speaker
 import ./survey
 
-// After this many microseconds with no new samples, the audio thread is taken to have stopped.
+// These are microseconds with no new samples from the audio thread. After the first, its last
+// report is too old to judge by. After the second, it's taken to have stopped.
+const oldest_report = 150_000
 const longest_silence = 400_000
 
 pub var report = Cello().report()
-pub live tone = judge(@report.stretch)
-pub live advice = advise(@report.stretch)
+pub live tone = if @is_stalled { none } else { judge(@report.stretch) }
+pub live advice = if @is_stalled { none } else { advise(@report.stretch) }
 pub var has_no_sound = false
 
 var silence = longest_silence
+live is_stalled = oldest_report < @silence < longest_silence
 
 task run_frames {
   var silent_cello: Cello? = none
