@@ -4,6 +4,10 @@ pub fn stage() -> Text { css(".stage") }
 
 pub fn text_of(tab: BrowserTab, selector: Str) -> Text { tab.texts(css(selector)).join("|") }
 
+pub fn number_of(tab: BrowserTab, selector: Str, attribute: Str) -> F64 {
+  tab.attribute(css(selector), attribute)?.to_float() else panic("that attribute isn't a number")
+}
+
 // Sets the bow down at a point of the stage. The height 181 is 60 mm from the bridge.
 pub fn set_down(tab: BrowserTab, x: F64, y: F64 = 181.0) {
   tab.point_at(stage(), x, y)

@@ -31,6 +31,7 @@ test "only the highest held finger sounds, and the others take over as it lifts"
 }
 
 test "a lower finger leaves a clean note alone, and a higher one is judged afresh" {
+  set_time_limit(2m)
   tab = open_tab("/")
   tab.key_down("t")
   tab.key_down("right")

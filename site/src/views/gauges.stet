@@ -36,16 +36,18 @@ pub view Gauges() {
     <div class="gauge speed">
       <span>"Speed " <kbd>"←"</kbd><kbd>"→"</kbd></span>
       <b>"{@speed} cm/s"</b>
-      <Bar percent={min(100, @speed * 100 / 80)}/>
+      <Bar amount={@speed} full={80}/>
     </div>
     <div class="gauge hair" class.low={player.bow.is_on_string and @hair < 10}>
       <span>"Bow left"</span>
       <b>"{@hair} cm"</b>
-      <Bar percent={player.bow.hair_left() * 100 / bow.hair_length}/>
+      <Bar amount={player.bow.hair_left()} full={bow.hair_length}/>
     </div>
   </div>
 }
 
-view Bar(percent: Int) {
-  <div class="bar"><div style.width="{percent}%"></div></div>
+view Bar(amount: Int, full: Int) {
+  live percent = min(100.0, 100.0 * F64(amount) / F64(full))
+
+  <div class="bar"><div style.width="{@percent}%"></div></div>
 }

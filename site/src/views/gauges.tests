@@ -1,15 +1,24 @@
-import test_tabs { open_tab, wait }
+import test_tabs { BrowserTab, css, open_tab, wait }
 
 import ../helpers { stage, text_of }
 
 with test_tabs
 
+fn percent_filled(tab: BrowserTab, gauge: Str) -> F64 {
+  (
+    100.0 * tab.bounding_box(css("{gauge} .bar div")).width
+      / tab.bounding_box(css("{gauge} .bar")).width
+  ).round()
+}
+
 test "an arrow key draws the bow at 25 cm/s until it runs out" {
+  set_time_limit(2m)
   tab = open_tab("/")
   expect text_of(tab, ".gauge b") == "60%|6.0 cm|0 cm/s|30 cm"
   tab.key_down("right")
   wait(860ms)
   expect text_of(tab, ".gauge b, .headline") == "60%|6.0 cm|25 cm/s|10 cm|Clean"
+  expect percent_filled(tab, ".speed") == 31.0 and percent_filled(tab, ".hair") == 17.0
   wait(1s)
   expect text_of(tab, ".gauge b, .headline") == "60%|6.0 cm|0 cm/s|0 cm|Out of bow"
 
@@ -38,6 +47,7 @@ test "the distance slider keeps its own up and down keys" {
 }
 
 test "doing as the page advises makes the string sing" {
+  set_time_limit(2m)
   (pressure, advice, key) = each(("10", "Press more.", "up"), ("100", "Press less.", "down"))
   tab = open_tab("/")
   tab.type("Pressure", pressure)

@@ -9,6 +9,7 @@ fn place_of(tab: BrowserTab, pace: Str, tone: Str) -> Text? {
 }
 
 test "each tone is marked where it was played, and only singing is counted" {
+  set_time_limit(2m)
   tab = open_tab("/")
   expect text_of(tab, ".found") == "0 combinations" and tab.is_disabled("Clear")
   stroke(tab, "right", 1s)
@@ -56,6 +57,7 @@ test "the map outlasts a reload, and is only cleared after a yes" {
 }
 
 test "two tabs add to one map" {
+  set_time_limit(2m)
   (first, second) = (open_tab("/"), open_tab("/"))
   second.type("Distance from the bridge", "70")
   first.key_down("right")

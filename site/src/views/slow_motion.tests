@@ -1,6 +1,6 @@
 import test_tabs { css, open_tab, wait }
 
-import ../helpers { text_of }
+import ../helpers { number_of, text_of }
 
 with test_tabs
 
@@ -11,7 +11,12 @@ test "the example sticks and slips before anything is played" {
   wait(1s)
   expect text_of(tab, ".hold") == "stuck to the bow"
   expect tab.attribute(css(".slow-motion .wire"), "points") != before
-  wait(1100ms)
+
+  // The bow's arrow points up, and it carries the stuck string with it.
+  height = number_of(tab, ".hold circle", "cy")
+  wait(600ms)
+  expect number_of(tab, ".hold circle", "cy") < height - 3.0
+  wait(500ms)
   expect text_of(tab, ".hold") == "slipping"
 }
 

@@ -30,6 +30,12 @@ test "a hovering bow follows the pointer in silence" {
   drag(tab, 300.0, 400.0, 400ms)
   expect text_of(tab, ".headline") == "Bow lifted"
   expect tab.attribute(css(".contact"), "transform") == "translate(468 181)"
+
+  // The pointer is 5 cm left of the center, so the string is 25 cm along the 60 from the frog.
+  (hair, contact) =
+    (tab.bounding_box(css(".bow .hair:nth-child(2)")), tab.bounding_box(css(".bowed circle")))
+  from_frog = hair.x + hair.width - (contact.x + contact.width / 2.0)
+  expect (60.0 * from_frog / hair.width).is_near(25.0, 0.3)
   tab.pointer_down()
   wait(300ms)
   expect text_of(tab, ".headline") == "Bow at rest"

@@ -1,6 +1,6 @@
 import test_tabs { css, open_tab, wait }
 
-import ../helpers { text_of }
+import ../helpers { number_of, text_of }
 
 with test_tabs
 
@@ -13,4 +13,8 @@ test "the strip has a mark for each slip that the figure counts" {
   wait(1s)
   expect text_of(tab, ".headline, .rate strong") == verdict
   expect tab.count(css(".slip")) == marks
+
+  // The marks follow the eight boxes, and the pattern repeats in each box, which is 44 wide.
+  first = number_of(tab, ".slip:nth-of-type(10)", "x")
+  expect (number_of(tab, ".slip:nth-of-type({10 + marks / 8})", "x") - first).is_near(44.0, 1.0)
 }
