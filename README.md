@@ -14,7 +14,7 @@ It's written in Stet, whose pages are experimental. It has only been tried in Ch
 | Bow | Drag sideways on the cello. Or hold ← or →, with Shift for a slow bow. There's 60 cm of hair, and then you have to turn back. |
 | Distance | Drag lower to come nearer the bridge, or use the slider. |
 | Pressure | Use ↑ and ↓, the slider, or the wheel over the cello. |
-| Notes | The rows that begin at Z, A, Q and 1 are the C, G, D and A strings. The first key is the open string, and each one after it is a semitone higher. You can also hold a note by touch, or click to pin a finger there. |
+| Notes | The rows that begin at Z, A, Q and 1 are the C, G, D and A strings. The first key is the open string, and each one after it is a semitone higher. You can also hold a note by touch, or click to pin a finger there until you click again or change strings. |
 
 ## The rules that it keeps
 
@@ -32,8 +32,8 @@ These hold for every input, by the claims in site/src/rules.
 
 - The counter begins a new slip each time that a stuck string lets go, and only then. It forgets none that's still in the recent stretch.
 - A stretch is judged clean exactly when its slips keep the timing in rule 1.
-- "Press less" needs a gap between slips that was longer than a vibration. "Press more" needs a slip that came early or lasted too long, and is never given if the string was held for over a vibration. A clean tone gets no advice. A full stretch always gets the right advice if the string slips at least half again too often throughout, or is held for over two vibrations before every slip.
-- A string's note is its highest held finger, or the open string. Pressing or lifting one finger moves no other.
+- "Press less" needs a gap between slips that was longer than a vibration. "Press more" needs a slip that came early or lasted too long, and is never given if the string was held for over a vibration. A clean tone gets no advice. A full stretch always gets the right advice if the string slips at least half again too often throughout, or slips but is held for over two vibrations each time.
+- A string's note is its highest held finger, or the open string. Turning keys, touches and clicks into held fingers is only tested.
 - The bow stays on its hair, its speed is the hair that passed, and it has no speed outward at either end.
 - Only a clean tone marks a cell as sung, it marks no other, and no later tone unmarks it.
 
