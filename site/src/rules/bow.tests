@@ -32,3 +32,12 @@ test "a bow that's resting or lifted makes no stroke, and hasn't run out" {
   bow.carry_to(hair_length + 1)
   expect bow.stroke() is none and not bow.has_run_out()
 }
+
+test "a bow that's flicked toward an end doesn't run out until it gets there" {
+  var bow = Bow()
+  bow.land()
+  bow.pull(each(hair_length, -hair_length))
+  expect not bow.has_run_out() and bow.hair_left() == 300_000
+  draw(edit bow, 0, 50)
+  expect bow.has_run_out()
+}

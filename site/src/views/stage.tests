@@ -1,8 +1,21 @@
-import test_tabs { css, open_tab, wait }
+import sim { always }
+import test_tabs { BrowserTab, becomes_true, css, open_tab, wait }
 
 import ../helpers { drag, set_down, stage, text_of }
 
 with test_tabs
+
+// Both are beyond the ends of the hair.
+const left_edge = 20.0
+const right_edge = 880.0
+
+const fresh = "60 cm|Bow at rest|Draw it steadily."
+const run_out = "turn back|Bow left|0 cm|Out of bow|Turn back."
+
+// All that the page says about running out. "Bow left" is only there if it has its warning color.
+fn reading(tab: BrowserTab) -> Text {
+  text_of(tab, ".cue, .hair.low span, .hair b, .headline, .advice strong")
+}
 
 test "a steady drag sings, and lifting the bow ends that" {
   set_time_limit(2m)
@@ -60,4 +73,106 @@ test "a second finger can't take the bow, and an interrupted touch lifts it" {
   expect tab.attribute(css(".contact"), "transform") == "translate(468 181)"
   tab.cancel_touch()
   expect text_of(tab, ".headline") == "Bow lifted"
+}
+
+test "a bow that's set down at either end is at rest, with all its hair ahead" {
+  set_time_limit(2m)
+  x = each(left_edge, right_edge)
+  tab = open_tab("/")
+  tab.point_at(stage(), x, 181.0)
+  expect text_of(tab, ".hair b") == "60 cm"
+  tab.pointer_down()
+  expect reading(tab) == fresh
+  always(() => reading(tab) == fresh, () => wait(1s))
+}
+
+test "a touch at either end leaves the bow at rest, until it pulls outward" {
+  set_time_limit(2m)
+  (x, outward) = each((60.0, 10.0), (840.0, 890.0))
+  tab = open_tab("/")
+  tab.finger_down(stage(), x, 181.0)
+  expect reading(tab) == fresh
+  always(() => reading(tab) == fresh, () => wait(1s))
+  tab.finger_move(stage(), outward, 181.0)
+  expect reading(tab) == run_out
+}
+
+test "neither a tremble nor a move toward the bridge runs the bow out" {
+  set_time_limit(2m)
+  path = each(
+    [(-3.0, 181.0), (-3.0, 205.0)],
+    [(3.0, 181.0), (0.0, 181.0)],
+    [(4.0, 181.0), (-4.0, 181.0)],
+  )
+  tab = open_tab("/")
+  set_down(tab, left_edge)
+  for (offset, y) in path {
+    always(
+      () => text_of(tab, ".hair b") == "60 cm",
+      () => {
+        tab.point_at(stage(), left_edge + offset, y)
+        wait(300ms)
+      },
+    )
+
+    expect reading(tab) == fresh
+  }
+}
+
+test "a bow that's pulled outward at an end runs out in silence" {
+  set_time_limit(2m)
+  tab = open_tab("/")
+  set_down(tab, 60.0)
+  always(
+    () => text_of(tab, ".speed b, .rate strong") == "0 cm/s|–",
+    () => drag(tab, 60.0, 10.0, 300ms),
+  )
+  wait(300ms)
+  expect reading(tab) == run_out
+  tab.point_at(stage(), 10.0, 205.0)
+  expect reading(tab) == run_out
+}
+
+test "a whole bow sings until its 60 cm are used up, and is fresh when it's set down again" {
+  set_time_limit(3m)
+  tab = open_tab("/")
+  set_down(tab, left_edge)
+  always(() => text_of(tab, ".headline") != "Out of bow", () => drag(tab, left_edge, 620.0, 2400ms))
+  expect text_of(tab, ".pressure b, .distance b, .headline") == "60%|6.0 cm|Clean"
+  drag(tab, 620.0, 770.0, 600ms)
+  expect reading(tab) == run_out
+  always(() => reading(tab) == run_out, () => wait(1s))
+  tab.pointer_up()
+  set_down(tab, right_edge)
+  expect reading(tab) == fresh
+}
+
+test "at an end, the outward arrow runs the bow out again, and the inward one never does" {
+  set_time_limit(2m)
+  tab = open_tab("/")
+  tab.key_down("right")
+  expect becomes_true(2s, () => reading(tab) == run_out)
+  tab.key_up("right")
+  tab.key_down("right")
+  wait(20ms)
+  expect reading(tab) == run_out
+  tab.key_up("right")
+  always(
+    () => text_of(tab, ".headline") != "Out of bow",
+    () => {
+      tab.key_down("left")
+      wait(1s)
+    },
+  )
+
+  expect text_of(tab, ".headline") == "Clean"
+}
+
+test "an arrow key starts a stroke from the very end of the hair" {
+  set_time_limit(2m)
+  tab = open_tab("/")
+  tab.point_at(stage(), left_edge, 181.0)
+  tab.key_down("right")
+  expect reading(tab) == fresh
+  expect becomes_true(1s, () => text_of(tab, ".headline") == "Clean")
 }
