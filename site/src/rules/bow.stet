@@ -36,6 +36,8 @@ pub type Bow {
   pub readonly is_on_string: Bool = false,
   pub pressure: Pressure = 60,
   pub distance: Distance = 60,
+  // The hand's latest move since it set the bow down, or 0 if there's been none.
+  last_move: ProofOnly<Int> = proof_only(0),
 }
 
 pub fn Bow.new() -> Bow { Bow {} }
@@ -46,7 +48,14 @@ pub fn Bow.carry_to(edit self, place: Int) {
   @lift()
 }
 
-pub fn Bow.land(edit self) { @is_on_string = true }
+pub fn Bow.land(edit self) {
+  claim @is_on_string and @hair_left() == old @hair_left()
+  claim @has_run_out() == old @has_run_out()
+
+  if @is_on_string { return }
+  @is_on_string = true
+  @last_move = proof_only(0)
+}
 
 pub fn Bow.lift(edit self) {
   @is_on_string = false
@@ -55,7 +64,11 @@ pub fn Bow.lift(edit self) {
 }
 
 // A pull past the end of the hair is lost, so the bow answers at once when the hand turns back.
-pub fn Bow.pull(edit self, micrometers: Int) { @goal = (@goal + micrometers).clamp(0, hair_length) }
+pub fn Bow.pull(edit self, micrometers: Int) {
+  if micrometers == 0 { return }
+  @goal = (@goal + micrometers).clamp(0, hair_length)
+  @last_move = proof_only(micrometers)
+}
 
 pub fn Bow.advance(edit self, elapsed: FrameTime) {
   // The string is only driven by hair that really passes it, and there's none beyond either end.
@@ -79,6 +92,10 @@ pub fn Bow.stroke(self) -> Stroke? {
 }
 
 pub fn Bow.has_run_out(self) -> Bool {
+  // Nobody is told to turn back unless they've moved the bow, and have 0 cm of hair left that way.
+  spec hair_ahead = if @last_move > 0 { hair_length - @place } else { @place }
+  claim if result { @is_on_string and @last_move != 0 and hair_ahead < 5_000 }
+
   @is_on_string and @stroke() is none and (@goal == 0 or @goal == hair_length)
 }
 

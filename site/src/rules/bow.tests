@@ -41,3 +41,71 @@ test "a bow that's flicked toward an end doesn't run out until it gets there" {
   draw(edit bow, 0, 50)
   expect bow.has_run_out()
 }
+
+// These are in millimeters, and are chosen to fall on and around the ends and the 5 mm of a
+// tremble.
+const places = [-9, 0, 3, 300, 597, 600]
+const moves = [0, 1, -1, 3, -3, 4, -4, 5, -5, 50, -50, 700, -700]
+
+type PlaceIndex = Int where 0 <= it < 6
+type MoveIndex = Int where 0 <= it < 13
+type Step = set_down(PlaceIndex) | set_down_again | take_over | pointer(MoveIndex) | key(MoveIndex)
+
+// What the hand has done since it set the bow down at `start`.
+data History {
+  start: Int,
+  pulls: List<Int> = [],
+  pointer_offsets: List<Int> = [0],
+  has_used_key: Bool = false,
+}
+
+fn History.is_out_of_bow(self) -> Bool {
+  if not @has_used_key and @pointer_offsets.all(offset => offset.abs() < 5_000) { return false }
+  var place = @start, is_against_end = false
+  for pull in @pulls.filter(it => it != 0) {
+    hair_ahead = if pull > 0 { 600_000 - place } else { place }
+    is_against_end = pull.abs() >= hair_ahead
+    place += pull.clamp(-hair_ahead, hair_ahead)
+  }
+
+  is_against_end
+}
+
+test "the bow has run out just when the hand has taken it against an end" (steps: List<Step>) {
+  var bow = Bow(), history = History { start: 300_000 }
+  bow.land()
+  for step in steps {
+    match step {
+      :set_down(index) => {
+        bow.carry_to(places[index] * 1000)
+        bow.land()
+        history = History { start: bow.place }
+      }
+      :set_down_again => {
+        bow.lift()
+        bow.land()
+        history = History { start: bow.place }
+      }
+      :take_over => bow.land()
+      :pointer(index) => {
+        move = moves[index] * 1000
+        bow.pull(move)
+        history.pulls.push(move)
+        history.pointer_offsets.push(
+          history.pointer_offsets[history.pointer_offsets.size - 1] + move
+        )
+      }
+      :key(index) => {
+        move = moves[index] * 1000
+        bow.pull(move)
+        history.pulls.push(move)
+        if move != 0 { history.has_used_key = true }
+      }
+    }
+
+    draw(edit bow, 0, 60)
+    expect bow.has_run_out() == history.is_out_of_bow()
+    longer_way = max(bow.place, 600_000 - bow.place)
+    expect bow.hair_left() == if history.is_out_of_bow() { 0 } else { longer_way }
+  }
+}
