@@ -23,6 +23,16 @@ const lag = 60_000
 // Under this many millimeters a second, the bow counts as standing still.
 const slowest_stroke = 25
 
+// With that lag, a bow that has slowed to a stop is within this many micrometers of the hand.
+const resting_gap = 2_000
+
+// The pointer is only trembling until it has been this many micrometers from where it landed.
+const shortest_drag = 5_000
+type Tremble = Int where -shortest_drag < it < shortest_drag
+
+// What the hand has done since it set the bow down. The offset is the pointer's, from that point.
+type Motion = trembling(offset: Tremble) | drawn
+
 // What the bow is doing to the string. The velocity is in millimeters a second, and is positive for
 // a down-bow, which goes from the frog to the tip.
 pub data Stroke { velocity: Int, pressure: Pressure, distance: Distance }
@@ -36,9 +46,12 @@ pub type Bow {
   pub readonly is_on_string: Bool = false,
   pub pressure: Pressure = 60,
   pub distance: Distance = 60,
+  motion: Motion = :trembling(0),
   // The hand's latest move since it set the bow down, or 0 if there's been none.
   last_move: ProofOnly<Int> = proof_only(0),
 }
+  claim if @is_on_string and @motion == :drawn and @goal == 0 { @last_move < 0 }
+  claim if @is_on_string and @motion == :drawn and @goal == hair_length { @last_move > 0 }
 
 pub fn Bow.new() -> Bow { Bow {} }
 
@@ -48,12 +61,15 @@ pub fn Bow.carry_to(edit self, place: Int) {
   @lift()
 }
 
+// A key can take over a bow that's already on the string, and that isn't a fresh start.
 pub fn Bow.land(edit self) {
   claim @is_on_string and @hair_left() == old @hair_left()
   claim @has_run_out() == old @has_run_out()
+  claim if not old @is_on_string { @hair_left() == max(@place, hair_length - @place) }
 
   if @is_on_string { return }
   @is_on_string = true
+  @motion = :trembling(0)
   @last_move = proof_only(0)
 }
 
@@ -63,8 +79,25 @@ pub fn Bow.lift(edit self) {
   @velocity = 0
 }
 
-// A pull past the end of the hair is lost, so the bow answers at once when the hand turns back.
+// Moves the hand for a key or the teacher, which never tremble.
 pub fn Bow.pull(edit self, micrometers: Int) {
+  @move_hand(micrometers)
+  if micrometers != 0 { @motion = :drawn }
+}
+
+// Moves the hand for the pointer. The bow follows even a tremble, but can't run out by one.
+pub fn Bow.drag(edit self, micrometers: Int) {
+  @move_hand(micrometers)
+  :trembling(before) = @motion else return
+  @motion = if Tremble.of(before + micrometers) is some(offset) {
+    :trembling(offset)
+  } else {
+    :drawn
+  }
+}
+
+// A move past the end of the hair is lost, so the bow answers at once when the hand turns back.
+fn Bow.move_hand(edit self, micrometers: Int) {
   if micrometers == 0 { return }
   @goal = (@goal + micrometers).clamp(0, hair_length)
   @last_move = proof_only(micrometers)
@@ -96,13 +129,14 @@ pub fn Bow.has_run_out(self) -> Bool {
   spec hair_ahead = if @last_move > 0 { hair_length - @place } else { @place }
   claim if result { @is_on_string and @last_move != 0 and hair_ahead < 5_000 }
 
-  @is_on_string and @stroke() is none and (@goal == 0 or @goal == hair_length)
+  has_stopped = @stroke() is none and (@goal - @place).abs() <= resting_gap
+  @is_on_string and @motion == :drawn and has_stopped and (@goal == 0 or @goal == hair_length)
 }
 
-// The hair that's ahead of a moving bow. One that's still could go either way, so it has the
-// longer.
+// The hair that's ahead of a moving bow. One that's still, or only trembling, could go either way,
+// so it has the longer.
 pub fn Bow.hair_left(self) -> Int {
   if @has_run_out() { return 0 }
-  stroke = @stroke() else return max(@place, hair_length - @place)
-  if stroke.velocity > 0 { hair_length - @place } else { @place }
+  if @stroke() is none or @motion != :drawn { return max(@place, hair_length - @place) }
+  if @velocity > 0 { hair_length - @place } else { @place }
 }

@@ -42,6 +42,17 @@ test "a bow that's flicked toward an end doesn't run out until it gets there" {
   expect bow.has_run_out()
 }
 
+test "a pointer that creeps outward runs the bow out at just 5 mm" {
+  (place, outward) = each((0, -1), (hair_length, 1))
+  var bow = Bow()
+  bow.carry_to(place)
+  bow.land()
+  for _ in 0..4_999 { bow.drag(outward) }
+  expect not bow.has_run_out()
+  bow.drag(outward)
+  expect bow.has_run_out()
+}
+
 // These are in millimeters, and are chosen to fall on and around the ends and the 5 mm of a
 // tremble.
 const places = [-9, 0, 3, 300, 597, 600]
@@ -89,7 +100,7 @@ test "the bow has run out just when the hand has taken it against an end" (steps
       :take_over => bow.land()
       :pointer(index) => {
         move = moves[index] * 1000
-        bow.pull(move)
+        bow.drag(move)
         history.pulls.push(move)
         history.pointer_offsets.push(
           history.pointer_offsets[history.pointer_offsets.size - 1] + move

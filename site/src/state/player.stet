@@ -69,7 +69,7 @@ pub fn release_bow(old_driver: Driver) {
 
 pub fn carry_bow_to(place: Int) { @bow.carry_to(place) }
 
-pub fn pull_bow(micrometers: Int) { @bow.pull(micrometers) }
+pub fn drag_bow(micrometers: Int) { @bow.drag(micrometers) }
 
 pub fn set_pressure(pressure: Int) { @bow.pressure = pressure.clamp(lightest, heaviest) }
 

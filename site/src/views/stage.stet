@@ -25,7 +25,7 @@ fn follow(event: PointerEvent) {
   (x, y) = (event.x * scale, event.y * scale)
   match player.driver {
     none => player.carry_bow_to(hair_length / 2 + micrometers(x - center_x))
-    some(:pointer(id)) if id == event.id => player.pull_bow(micrometers(x - @pointer_x))
+    some(:pointer(id)) if id == event.id => player.drag_bow(micrometers(x - @pointer_x))
     else => return
   }
 
