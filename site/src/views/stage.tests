@@ -176,3 +176,15 @@ test "an arrow key starts a stroke from the very end of the hair" {
   expect reading(tab) == fresh
   expect becomes_true(1s, () => text_of(tab, ".headline") == "Clean")
 }
+
+test "pressing again in the middle of a stroke doesn't change the bow that's left" {
+  set_time_limit(2m)
+  tab = open_tab("/")
+  set_down(tab, left_edge)
+  tab.point_at(stage(), left_edge + 200.0, 181.0)
+  wait(600ms)
+  tab.pointer_up()
+  expect text_of(tab, ".hair b, .headline") == "40 cm|Bow lifted"
+  tab.pointer_down()
+  expect text_of(tab, ".hair b, .headline") == "40 cm|Bow at rest"
+}
