@@ -1,7 +1,7 @@
 import sim { always }
 import test_tabs { BrowserTab, becomes_true, css, open_tab, wait }
 
-import ../helpers { drag, set_down, stage, text_of }
+import ../helpers { drag, set_down, stage, stroke, text_of }
 
 with test_tabs
 
@@ -187,4 +187,23 @@ test "pressing again in the middle of a stroke doesn't change the bow that's lef
   expect text_of(tab, ".hair b, .headline") == "40 cm|Bow lifted"
   tab.pointer_down()
   expect text_of(tab, ".hair b, .headline") == "40 cm|Bow at rest"
+}
+
+test "a still pointer sets the bow down where it hovers, however it got there" {
+  set_time_limit(3m)
+  x = each(left_edge, 400.0, right_edge)
+  (travel, arrow) =
+    each((0.0, none), (300.0, none), (-650.0, none), (0.0, some("left")), (0.0, some("right")))
+  tab = open_tab("/")
+  tab.set_frame_rate(10)
+  set_down(tab, x)
+  tab.point_at(stage(), max(0.0, x + travel), 181.0)
+  wait(300ms)
+  tab.pointer_up()
+  if arrow is some(key) { stroke(tab, key, 300ms) }
+
+  (hair, place) = (text_of(tab, ".hair b"), tab.attribute(css(".bow"), "transform"))
+  tab.pointer_down()
+  expect reading(tab) == "{hair}|Bow at rest|Draw it steadily."
+  expect tab.attribute(css(".bow"), "transform") == place
 }
