@@ -22,7 +22,8 @@ It's written in Stet, whose pages are experimental. It has only been tried in Ch
 2. **Advice comes from the measured slipping.** The code that gives it is passed the slips and the note's period, and knows nothing of the bow. Extra slips, or hair that hardly grips, mean "press more". Slips that come late mean "press less". If there are both, and the string was held for over a vibration, it says "press less".
 3. **On each string, only the highest held finger sets the note.** The bow plays one string at a time, which is that of the newest finger.
 4. **The bow runs out.** The string is only driven by hair that passes over it. A bow has run out once it's drawn to an end, or pulled outward at one, and until it's turned back or lifted. One that has only been set down hasn't, wherever it is on its hair, and "Bow left" gives the longer way. Hands tremble, so that lasts until the pointer has been 5 mm of bow sideways from where it set the bow down. An arrow key counts at once.
-5. **The map marks what you've made sing.** A cell is marked once a tone has lasted 0.15 seconds with the bow in that cell. One that has sung stays marked until you clear the map. "Show me" earns no marks and passes no lessons.
+5. **Setting the bow down where it hovers never changes "Bow left".** A lifted bow stays put until the pointer moves sideways. A touch or a press somewhere new carries it there first.
+6. **The map marks what you've made sing.** A cell is marked once a tone has lasted 0.15 seconds with the bow in that cell. One that has sung stays marked until you clear the map. "Show me" earns no marks and passes no lessons.
 
 All the strings and notes share one map, and pressure is scaled so that the strings answer alike. As on a real cello, the same bowing can sing or whistle depending on how the note began, so a mark isn't a promise. The map and the lessons that you've passed are kept in your browser.
 
@@ -42,7 +43,7 @@ These hold for every input, by the claims in site/src/rules.
 
 - The physics: that every note sings in tune, that speed, pressure and distance each matter, and that following the advice leads to a clean tone.
 - That the bow does run out at an end and goes on saying so, and that a tremble doesn't count.
-- Everything that feeds those rules or uses their answers. That includes starting the count again, turning a note into a string's length, choosing the map's cell, and the lessons.
+- Everything that feeds those rules or uses their answers. That includes starting the count again, turning a note into a string's length, where a press sets the bow down, choosing the map's cell, and the lessons.
 - The controls, the figures and the drawings, by page tests.
 - The sound. test/sound.mjs plays the built page in Chromium, and measures its pitch and level. Nobody has judged it by ear yet.
 

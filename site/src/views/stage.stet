@@ -9,8 +9,8 @@ import ./woodwork { bridge_y, center_x, stage_height, stage_width }
 // A unit of the drawing is a millimeter of the bow. The cello is drawn larger, to give room to aim.
 const units_per_millimeter = 2.4
 
-// Where the pointer last was, in the drawing's units.
-var pointer_x = 0.0
+// Where the pointer last was, in the drawing's units. It starts where the bow does.
+var pointer_x = center_x
 
 // A trackpad scrolls a pixel at a time, so what's too little to change the pressure is saved up.
 const wheel_pixels_per_percent = 20.0
@@ -24,7 +24,10 @@ fn follow(event: PointerEvent) {
   scale = stage_width / event.width
   (x, y) = (event.x * scale, event.y * scale)
   match player.driver {
-    none => player.carry_bow_to(hair_length / 2 + micrometers(x - center_x))
+    // A stroke can leave the bow hovering away from the pointer, and a press alone mustn't move it.
+    none => if x != @pointer_x {
+      player.carry_bow_to(hair_length / 2 + micrometers(x - center_x))
+    }
     some(:pointer(id)) if id == event.id => player.drag_bow(micrometers(x - @pointer_x))
     else => return
   }

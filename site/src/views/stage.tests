@@ -197,10 +197,11 @@ test "a still pointer sets the bow down where it hovers, however it got there" {
   tab = open_tab("/")
   tab.set_frame_rate(10)
   set_down(tab, x)
-  tab.point_at(stage(), max(0.0, x + travel), 181.0)
+  tab.point_at(stage(), (x + travel).clamp(1.0, stage_width - 1.0), 181.0)
   wait(300ms)
   tab.pointer_up()
   if arrow is some(key) { stroke(tab, key, 300ms) }
+  wait(200ms)  // The last stroke's verdict stands until the next frame.
 
   (hair, place) = (text_of(tab, ".hair b"), tab.attribute(css(".bow"), "transform"))
   tab.pointer_down()
