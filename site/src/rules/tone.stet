@@ -14,7 +14,13 @@ fn is_late(cycle: Cycle, period: Period) -> Bool { cycle.length() > period + lee
 fn is_skating(cycle: Cycle, period: Period) -> Bool { cycle.slipped > period / 2 }
 
 // An extra slip cuts a vibration in two, so one of the parts is well under this.
-fn is_cut_short(cycle: Cycle, period: Period) -> Bool { cycle.length() < period * 3 / 4 }
+fn is_cut_short(cycle: Cycle, period: Period) -> Bool { 4 * cycle.length() < 3 * period }
+
+// The oldest cycle is left out, since the count may have begun partway through it.
+fn has_extra_slip(stretch: Stretch) -> Bool {
+  count = stretch.finished.size
+  count > 1 and stretch.finished[1..].any(cycle => is_cut_short(cycle, stretch.period))
+}
 
 fn is_regular(cycle: Cycle, period: Period) -> Bool {
   is_on_time = (cycle.length() - period).abs() <= leeway(period)
@@ -42,6 +48,13 @@ fn any_cycle(stretch: Stretch, fits: fn(Cycle) -> Bool) -> Bool {
 pub fn judge(stretch: Stretch) -> Tone? {
   claim (result == :clean) == has_one_slip_per_vibration(stretch)
 
+  spec is_open_to_blame = has_lasted(stretch) and not has_just_settled(stretch)
+  claim (result == :whistle)
+    == (is_open_to_blame and lost_its_grip(stretch) and not was_held(stretch))
+  claim (result == :crunch)
+    == (is_open_to_blame
+      and (was_held(stretch) or (slipped_late(stretch) and not lost_its_grip(stretch))))
+
   // Someone who simply counted a clean tone's slips would find as many as it had vibrations.
   spec expected_length = stretch.finished.size * stretch.period
   claim if result == :clean {
@@ -54,7 +67,7 @@ pub fn judge(stretch: Stretch) -> Tone? {
   if is_settling(stretch) { return none }
   if any_cycle(stretch, cycle => cycle.stuck > period) { return :crunch }
   if any_cycle(stretch, cycle => is_skating(cycle, period)) { return :whistle }
-  if stretch.finished.any(cycle => is_cut_short(cycle, period)) { return :whistle }
+  if has_extra_slip(stretch) { return :whistle }
   if any_cycle(stretch, cycle => is_late(cycle, period)) { return :crunch }
   none
 }
@@ -62,6 +75,10 @@ pub fn judge(stretch: Stretch) -> Tone? {
 pub fn advise(stretch: Stretch) -> Advice? {
   spec period = stretch.period
   spec cycles = stretch.finished + [stretch.current]
+
+  // The advice never contradicts the verdict, and no fault goes without it.
+  claim (result == :press_more) == (judge(stretch) == :whistle)
+  claim (result == :press_less) == (judge(stretch) == :crunch)
 
   // There's a measured reason for each piece of advice.
   claim if result == :press_less {
@@ -94,15 +111,50 @@ pub fn advise(stretch: Stretch) -> Advice? {
   }
 }
 
-// For at least 0.15 seconds, each slip has come one vibration after the last, to within a 32nd, and
-// has lasted no more than half of one. The next isn't overdue.
 spec fn has_one_slip_per_vibration(stretch: Stretch) -> Bool {
-  (period, current) = (stretch.period, stretch.current)
+  has_lasted(stretch) and has_kept_time(stretch, stretch.finished)
+}
+
+spec fn has_just_settled(stretch: Stretch) -> Bool {
+  count = stretch.finished.size
+  count >= 4 and has_kept_time(stretch, stretch.finished[count - 4..])
+}
+
+// The count has run for at least 0.15 seconds.
+spec fn has_lasted(stretch: Stretch) -> Bool {
+  current = stretch.current
   stretch.finished.sum(cycle => cycle.length()) + current.slipped + current.stuck >= 7_200
-    and 32 * (current.slipped + current.stuck) <= 33 * period
+}
+
+// Each of these slips was followed one vibration later, to within a 32nd, and lasted no more than
+// half of one. The next isn't overdue.
+spec fn has_kept_time(stretch: Stretch, cycles: [Cycle]) -> Bool {
+  (period, current) = (stretch.period, stretch.current)
+  32 * (current.slipped + current.stuck) <= 33 * period
     and 2 * current.slipped <= period
-    and every cycle in stretch.finished {
+    and every cycle in cycles {
       31 * period <= 32 * (cycle.slipped + cycle.stuck) <= 33 * period
         and 0 < 2 * cycle.slipped <= period
     }
+}
+
+// A slip lasted over half a vibration, or came within three quarters of one of the slip before.
+spec fn lost_its_grip(stretch: Stretch) -> Bool {
+  (period, finished) = (stretch.period, stretch.finished)
+  2 * stretch.current.slipped > period
+    or (any cycle in finished { 2 * cycle.slipped > period })
+    or (any i in 1..finished.size { 4 * (finished[i].slipped + finished[i].stuck) < 3 * period })
+}
+
+// The string stuck to the hair for over a whole vibration.
+spec fn was_held(stretch: Stretch) -> Bool {
+  stretch.current.stuck > stretch.period
+    or any cycle in stretch.finished { cycle.stuck > stretch.period }
+}
+
+// A slip was more than a 32nd of a vibration late, or the next one is.
+spec fn slipped_late(stretch: Stretch) -> Bool {
+  (period, current) = (stretch.period, stretch.current)
+  32 * (current.slipped + current.stuck) > 33 * period
+    or any cycle in stretch.finished { 32 * (cycle.slipped + cycle.stuck) > 33 * period }
 }

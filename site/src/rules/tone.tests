@@ -40,3 +40,23 @@ test "a few good vibrations aren't judged" {
   play(edit stretch, [(40, 360)], times: each(0, 1, 17))
   expect judge(stretch) is none
 }
+
+test "a count that begins partway through a vibration hasn't found an extra slip" {
+  var stretch = Stretch(400)
+  play(edit stretch, [each((0, 100), (5, 250))])
+  play(edit stretch, [(170, 250)], times: 17)
+  expect judge(stretch) == :crunch and advise(stretch) == :press_less
+}
+
+test "each fault begins just past its limit" {
+  (cycle, tone) = each(
+    ((40, 259), some(Tone.whistle)),
+    ((40, 260), none),
+    ((40, 347), none),
+    ((200, 200), some(Tone.clean)),
+    ((201, 199), some(Tone.whistle)),
+    ((201, 400), some(Tone.whistle)),
+    ((201, 401), some(Tone.crunch)),
+  )
+  expect judge(repeating([cycle])) == tone
+}
