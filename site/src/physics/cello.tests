@@ -39,6 +39,14 @@ test "following the advice leads to a clean tone, from the lightest bow or the h
   expect judge(cello.stretch) == :clean
 }
 
+test "a light flick that follows a crunch is told to press more" {
+  open_a = Note { string: :a }
+  var cello = bowed(open_a, Stroke { velocity: 30, pressure: 100, distance: 25 })
+  expect advise(cello.stretch) == :press_less
+  sustain(edit cello, bowing(open_a, Stroke { velocity: 1200, pressure: 5, distance: 25 }), 45)
+  expect advise(cello.stretch) == :press_more
+}
+
 test "a new note, a change of direction or a stop has to be judged afresh" {
   var cello = bowed(open_d, good_stroke)
   cello.play(

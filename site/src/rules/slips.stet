@@ -22,6 +22,10 @@ pub type Stretch {
   pub readonly current: Cycle = Cycle {},
 }
   claim @finished_length == @finished.sum(cycle => cycle.length())
+  // No verdict rests on a cycle that ended over 0.15 seconds and a vibration ago.
+  claim if @finished.first() is some(oldest) {
+    @finished_length - oldest.length() + max(@current.length(), @period) < 7_200 + @period
+  }
 
 pub fn Stretch.new(period: Period) -> Stretch { Stretch { period } }
 
@@ -30,36 +34,32 @@ pub fn Stretch.is_full(self) -> Bool { @finished_length + @current.length() >= s
 // Adds one sample.
 pub fn Stretch.record(edit self, is_slipping: Bool) {
   // A new cycle begins each time that a stuck string lets go, however briefly, and only then.
-  claim if is_slipping and old @current.stuck > 0 {
-    @finished.last() == old @current and @current == Cycle { slipped: 1 }
-  } else {
-    @finished == old @finished and @current.length() == old @current.length() + 1
-  }
-
+  spec lets_go = is_slipping and old @current.stuck > 0
+  claim @current.length() == (if lets_go { 1 } else { old @current.length() + 1 })
   claim @current.stuck == (if is_slipping { 0 } else { old @current.stuck + 1 })
-
-  if is_slipping and @current.stuck > 0 { @finish_cycle() }
-  if is_slipping { @current.slipped += 1 } else { @current.stuck += 1 }
-}
-
-fn Stretch.finish_cycle(edit self) {
-  claim @finished.last() == old @current and @current == Cycle {}
+  claim if lets_go { @finished.last() == old @current }
+  claim if not lets_go and @current.length() <= @period { @finished == old @finished }
 
   // Only the oldest cycles are forgotten, and none while it's part of the recent stretch.
-  spec history = old @finished + [old @current]
+  spec history = if lets_go { old @finished + [old @current] } else { old @finished }
   claim @finished.size <= history.size and @finished == history[history.size - @finished.size..]
-  claim @finished_length >= stretch_length or @finished == history
+  claim @finished == history or @finished_length + max(0, @current.length() - @period) >= 7_200
 
-  length = @current.length()
+  if is_slipping and @current.stuck > 0 {
+    @finished.push(@current)
+    @finished_length += @current.length()
+    @current = Cycle {}
+  }
+
+  if is_slipping { @current.slipped += 1 } else { @current.stuck += 1 }
+
+  // Old cycles have to go even if the current one never ends.
+  overdue = max(0, @current.length() - @period)
   while @finished.first() is some(oldest) {
-    if @finished_length - oldest.length() + length < stretch_length { break }
+    if @finished_length - oldest.length() + overdue < stretch_length { break }
     @finished_length -= oldest.length()
     @finished.remove(0)
   }
-
-  @finished.push(@current)
-  @finished_length += length
-  @current = Cycle {}
 }
 
 // The current cycle only counts for as long as its next slip is overdue.

@@ -60,3 +60,11 @@ test "each fault begins just past its limit" {
   )
   expect judge(repeating([cycle])) == tone
 }
+
+test "an old crunch is forgotten, even if the hair has only slid since" {
+  var stretch = repeating([(40, 760)])
+  play(edit stretch, [(7_199, 0)])
+  expect advise(stretch) == :press_less
+  play(edit stretch, [(401, 0)])
+  expect advise(stretch) == :press_more
+}
