@@ -6,7 +6,7 @@ import ../rules/bow { Stroke }
 import ../rules/hand { Hand }
 import ../rules/notes { CelloString, Note }
 import ../rules/slips { Stretch, sample_rate }
-import ./waveguide { Waveguide }
+import ./waveguide { Contact, Waveguide }
 
 // From the nut to the bridge, in millimeters.
 const string_length = 690.0
@@ -43,6 +43,10 @@ pub type Cello {
   samples_played: Int = 0,
   pub readonly stretch: Stretch,
 }
+  claim @voices.size == CelloString.all.size
+  claim is_timed_for(@stretch, @gesture.hand.note())
+  // A string that's only ringing on gets no verdict.
+  claim if @gesture.stroke is none { @stretch.is_empty() }
 
 pub fn Cello.new() -> Cello {
   voices = CelloString.all.map(string => Voice { string: Waveguide(period_of(Note { string })) })
@@ -56,9 +60,21 @@ fn empty_stretch(note: Note) -> Stretch {
   Stretch(period_of(note).round().to_int() else panic("a note's period is finite"))
 }
 
-fn Gesture.direction(self) -> Int { (@stroke?.velocity else 0).clamp(-1, 1) }
+fn Gesture.direction(self) -> Int {
+  stroke = @stroke else return 0
+  if stroke.velocity > 0 { 1 } else { -1 }
+}
 
 pub fn Cello.play(edit self, gesture: Gesture) {
+  claim @gesture == gesture
+
+  // A new note, a stop or a turn starts the count again, and nothing else does.
+  claim if carries_on(old @gesture, gesture) {
+    @stretch == old @stretch
+  } else {
+    @stretch.is_empty()
+  }
+
   note = gesture.hand.note()
   is_new_note = note != @gesture.hand.note()
   if is_new_note { @note_age = 0 }
@@ -71,9 +87,22 @@ pub fn Cello.play(edit self, gesture: Gesture) {
 
 // Writes the force that the strings put on the bridge.
 pub fn Cello.fill(edit self, edit block: [F32]) {
+  // Only samples that are played are counted, so a fresh count needs 0.15 seconds of sound.
+  claim @stretch.sample_count() <= old @stretch.sample_count() + block.size
+  claim @gesture == old @gesture or @gesture == Gesture { ..old @gesture, stroke: none }
+  claim every string: CelloString { obeys(@voices[Int(string)].string.target, @gesture, string) }
+
   if @gesture_age > gesture_life { @play(Gesture { ..@gesture, stroke: none }) }
   block.fill(0.0)
-  for string in CelloString.all {
+  spec (gesture, counted) = (@gesture, @stretch.sample_count())
+  for done, string in CelloString.all {
+    invariant @gesture == gesture
+    invariant @stretch.sample_count()
+      <= counted + (if Int(gesture.hand.bowed_string) < done { block.size } else { 0 })
+    invariant every other: CelloString {
+      if Int(other) < done { obeys(@voices[Int(other)].string.target, gesture, other) }
+    }
+
     @set_contact(string)
     @add_sound(string, edit block)
   }
@@ -84,6 +113,9 @@ pub fn Cello.fill(edit self, edit block: [F32]) {
 }
 
 pub fn Cello.report(self) -> Report {
+  claim result.note == @gesture.hand.note() and result.stretch == @stretch
+  claim is_timed_for(result.stretch, result.note)
+
   note = @gesture.hand.note()
   string = @voices[Int(note.string)].string
   Report { note, string, stretch: @stretch, samples_played: @samples_played }
@@ -122,13 +154,45 @@ fn Cello.period_with_vibrato(self, note: Note) -> F64 {
 }
 
 fn Cello.add_sound(edit self, string: CelloString, edit block: [F32]) {
+  // No other string's slips get into the count.
+  claim if string != @gesture.hand.bowed_string { @stretch == old @stretch }
+  claim @stretch.sample_count() <= old @stretch.sample_count() + block.size
+  claim every i in 0..@voices.size {
+    identical(@voices[i].string.target, (old @voices)[i].string.target)
+  }
+
   is_bowed = @stroke_on(string) is not none
   edit voice = @voices[Int(string)]
   if voice.samples_to_ring <= 0 { return }
   voice.samples_to_ring -= block.size
-  for edit sample in block {
+  for done, edit sample in block {
+    invariant @stretch.sample_count() <= old @stretch.sample_count() + done
+
     voice.string.step()
     sample += F32(voice.string.force_on_bridge())
     if is_bowed { @stretch.record(voice.string.is_slipping()) }
   }
+}
+
+// The slips are judged against this note's vibration, to the nearest sample.
+spec fn is_timed_for(stretch: Stretch, note: Note) -> Bool {
+  (48_000.0 / note.hertz()).round().to_int() == stretch.period
+}
+
+// The same note is being bowed the same way, or is still not being bowed.
+spec fn carries_on(before: Gesture, after: Gesture) -> Bool {
+  before.hand.note() == after.hand.note() and match (before.stroke, after.stroke) {
+    (some(first), some(second)) => (first.velocity > 0) == (second.velocity > 0)
+    (none, none) => true
+    else => false
+  }
+}
+
+// Vibrato aside, a string is tuned to its highest finger's note. It's left alone unless it's bowed.
+spec fn obeys(contact: Contact, gesture: Gesture, string: CelloString) -> Bool {
+  note = Note { string, stop: gesture.hand.stop_on(string) }
+  is_rocked = gesture.has_vibrato and note.stop > 0
+  is_bowed = gesture.stroke is not none and string == gesture.hand.bowed_string
+  (is_rocked or identical(contact.period, 48_000.0 / note.hertz()))
+    and (is_bowed or (contact.velocity == 0.0 and contact.grip == 0.0))
 }

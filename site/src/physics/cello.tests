@@ -60,6 +60,65 @@ test "a new note, a change of direction or a stop has to be judged afresh" {
   expect judge(cello.stretch) is none
 }
 
+test "each note is timed against its own vibration, and vibrato stays well inside the leeway" {
+  periods = [
+    [734, 693, 654, 617, 582, 550, 519, 490],
+    [490, 462, 436, 412, 389, 367, 346, 327],
+    [327, 309, 291, 275, 259, 245, 231, 218],
+    [218, 206, 194, 183, 173, 163, 154, 146],
+  ]
+
+  var cello = Cello()
+  for string in CelloString.all {
+    for stop in 0..=highest_stop {
+      (note, period) = (Note { string, stop }, periods[Int(string)][stop])
+      cello.play(Gesture { ..bowing(note, good_stroke), has_vibrato: true })
+      expect cello.stretch.period == period
+      for age in 0..2 * sample_rate by 480 {
+        cello.note_age = age
+        expect (cello.period_with_vibrato(note) / F64(period)).is_near(1.0, 1.0 / 64.0)
+      }
+    }
+  }
+}
+
+type Change = finger | cross | turn | stop_or_start | lean | carry_on
+type Changes = List<Change> where it.size <= 7
+
+// Whether the string was slipping at each sample that the stretch holds.
+fn samples_of(stretch: Stretch) -> List<Bool> {
+  cycles = stretch.finished + [stretch.current]
+  cycles.flat_map(cycle => List.filled(cycle.slipped, true) + List.filled(cycle.stuck, false))
+}
+
+test "the count holds just what the bowed string has done on this note and stroke" (
+  changes: Changes,
+) {
+  var cello = Cello(), block = [F32(0.0)], seen = List<Bool>()
+  var note = open_d, stroke = good_stroke, is_bowing = true
+  for change in changes {
+    match change {
+      :finger => note.stop = (note.stop + 3) % 8
+      :cross => note.string = CelloString.all[(Int(note.string) + 1) % 4]
+      :turn => stroke.velocity = -stroke.velocity
+      :stop_or_start => is_bowing = not is_bowing
+      :lean => stroke.pressure = 80 - stroke.pressure
+      :carry_on => {}
+    }
+
+    if change is not :lean | :carry_on { seen.clear() }
+    cello.play(Gesture { ..bowing(note, stroke), stroke: if is_bowing { stroke } else { none } })
+    for _ in 0..1_000 {
+      cello.fill(edit block)
+      if is_bowing {
+        seen.push(cello.voices[Int(note.string)].string.is_slipping())
+      }
+    }
+
+    expect samples_of(cello.stretch) == seen
+  }
+}
+
 test "vibrato bends a fingered note and leaves it clean" {
   var cello = Cello()
   gesture = Gesture { ..bowing(Note { string: :c, stop: 2 }, good_stroke), has_vibrato: true }

@@ -31,6 +31,13 @@ pub fn Stretch.new(period: Period) -> Stretch { Stretch { period } }
 
 pub fn Stretch.is_full(self) -> Bool { @finished_length + @current.length() >= stretch_length }
 
+// How many samples a verdict would rest on.
+pub spec fn Stretch.sample_count(self) -> Int {
+  @finished_length + @current.slipped + @current.stuck
+}
+
+pub spec fn Stretch.is_empty(self) -> Bool { @finished.is_empty() and @sample_count() == 0 }
+
 // Adds one sample.
 pub fn Stretch.record(edit self, is_slipping: Bool) {
   // A new cycle begins each time that a stuck string lets go, however briefly, and only then.
