@@ -31,8 +31,28 @@ function addMicrophone() {
     const samples = new Float32Array(4096)
     analyser?.getFloatTimeDomainData(samples)
     const headline = document.querySelector(".headline")?.textContent
-    return { headline, peak: Math.max(...samples.map(Math.abs)), hertz: pitchOf(samples) }
+    const { notesEarned } = window
+    return { headline, notesEarned, peak: Math.max(...samples.map(Math.abs)), hertz: pitchOf(samples) }
   }
+}
+
+// This runs in the page too. It stops the sound and then the teacher, during the scale's first
+// note, so that the teacher's last report is still standing once the player has the bow.
+function interruptTeacher() {
+  const button = name => [...document.querySelectorAll("button")].find(it => (it.title || it.textContent) === name)
+  const text = selector => document.querySelector(selector).textContent
+  button("Climb a scale").click()
+  const timer = setInterval(async () => {
+    if (button("Show me")) return button("Show me").click()
+    if (!text(".note").startsWith("D3")) return button("Stop").click()
+    if (text(".headline") !== "Clean") return
+    clearInterval(timer)
+    await audio.suspend()
+    // It takes the page a frame or two to collect that last report.
+    for (let frame = 0; frame < 2; frame++) await new Promise(requestAnimationFrame)
+    button("Stop").click()
+    setTimeout(() => window.notesEarned = document.querySelectorAll(".played").length, 500)
+  }, 10)
 }
 
 await withTab(process.env.SITE, async (url, send) => {
@@ -73,6 +93,11 @@ await withTab(process.env.SITE, async (url, send) => {
   await expect("a key brings the sound back, on B flat", singsAt(233.1), { isBowing: true })
 
   await expect("the sound ends with the bow", ({ headline, peak }) => headline === "Out of bow" && peak < 0.001)
+
+  await run(`(${interruptTeacher})()`)
+  await expect("a late report of the teacher's note earns nothing", ({ notesEarned }) => notesEarned === 0)
+  await expect("the sound comes back on the open D", singsAt(146.8), { isBowing: true })
+
   await run(`[...document.querySelectorAll("button")].find(it => it.textContent === "Mute").click()`)
   await expect("Mute leaves the judging on", ({ headline, peak }) => headline === "Clean" && peak < 0.001, { isBowing: true })
 })

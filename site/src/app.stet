@@ -1,9 +1,13 @@
 import icons { Icon }
 import widgets/dialog
 
+import ./physics/cello { Report }
+import ./rules/attempt { Attempt }
+import ./rules/tone_map { ToneMap }
 import ./state/engine
 import ./state/keyboard
 import ./state/speaker
+import ./state/survey
 import ./views/fingerboard { Fingerboard }
 import ./views/gauges { Gauges }
 import ./views/help { Help }
@@ -12,6 +16,19 @@ import ./views/map { ToneCharts }
 import ./views/slow_motion { SlowMotion }
 import ./views/stage { Stage }
 import ./views/verdict { Verdict }
+
+// The map and the lessons never hear of a tone that wasn't judged from the player's own slips.
+claim before survey.observe(_, tone, _) {
+  tone is none or any Report.own_tone returned own { own == tone }
+}
+
+claim before Attempt.observe(_, playing, _) {
+  if playing is some(now) {
+    any Report.own_tone returned own { own == now.tone }
+  }
+}
+
+claim never uses ToneMap.mark except [survey.observe]
 
 fn press_key(event: KeyEvent) {
   speaker.wake()

@@ -6,6 +6,7 @@ import ../rules/bow { Stroke }
 import ../rules/hand { Hand }
 import ../rules/notes { CelloString, Note }
 import ../rules/slips { Stretch, sample_rate }
+import ../rules/tone { Tone, judge }
 import ./waveguide { Contact, Waveguide }
 
 // From the nut to the bridge, in millimeters.
@@ -29,9 +30,31 @@ const gesture_life = sample_rate / 3
 // A string is silent by this long after it was bowed, and needn't be worked out any more.
 const ringing_time = 7 * sample_rate
 
-pub data Gesture { hand: Hand = Hand(), stroke: Stroke? = none, has_vibrato: Bool = false }
+pub type Performer = player | teacher
 
-pub data Report { note: Note, string: Waveguide, stretch: Stretch, samples_played: Int }
+pub data Gesture {
+  performer: Performer = :player,
+  hand: Hand = Hand(),
+  stroke: Stroke? = none,
+  has_vibrato: Bool = false,
+}
+
+// A report can arrive after the bow has changed hands, so it says whose slips it holds.
+pub data Report {
+  performer: Performer,
+  note: Note,
+  string: Waveguide,
+  stretch: Stretch,
+  samples_played: Int,
+}
+
+// The tone, if it's the player's doing.
+pub fn Report.own_tone(self) -> Tone? {
+  claim result == (if @performer == :teacher { none } else { judge(@stretch) })
+
+  if @performer != :player { return none }
+  judge(@stretch)
+}
 
 type Voice { string: Waveguide, samples_to_ring: Int = 0 }
 
@@ -68,7 +91,7 @@ fn Gesture.direction(self) -> Int {
 pub fn Cello.play(edit self, gesture: Gesture) {
   claim @gesture == gesture
 
-  // A new note, a stop or a turn starts the count again, and nothing else does.
+  // A new note, a stop, a turn or a change of hands starts the count again, and nothing else does.
   claim if carries_on(old @gesture, gesture) {
     @stretch == old @stretch
   } else {
@@ -80,7 +103,9 @@ pub fn Cello.play(edit self, gesture: Gesture) {
   if is_new_note { @note_age = 0 }
 
   // Slips from another note or another stroke say nothing about this one.
-  if is_new_note or gesture.direction() != @gesture.direction() { @stretch = empty_stretch(note) }
+  is_new_stroke =
+    gesture.direction() != @gesture.direction() or gesture.performer != @gesture.performer
+  if is_new_note or is_new_stroke { @stretch = empty_stretch(note) }
   @gesture = gesture
   @gesture_age = 0
 }
@@ -115,10 +140,17 @@ pub fn Cello.fill(edit self, edit block: [F32]) {
 pub fn Cello.report(self) -> Report {
   claim result.note == @gesture.hand.note() and result.stretch == @stretch
   claim is_timed_for(result.stretch, result.note)
+  claim result.performer == @gesture.performer
 
   note = @gesture.hand.note()
   string = @voices[Int(note.string)].string
-  Report { note, string, stretch: @stretch, samples_played: @samples_played }
+  Report {
+    performer: @gesture.performer,
+    note,
+    string,
+    stretch: @stretch,
+    samples_played: @samples_played,
+  }
 }
 
 fn Cello.stroke_on(self, string: CelloString) -> Stroke? {
@@ -179,13 +211,15 @@ spec fn is_timed_for(stretch: Stretch, note: Note) -> Bool {
   (48_000.0 / note.hertz()).round().to_int() == stretch.period
 }
 
-// The same note is being bowed the same way, or is still not being bowed.
+// The same person is bowing the same note the same way, or is still not bowing it.
 spec fn carries_on(before: Gesture, after: Gesture) -> Bool {
-  before.hand.note() == after.hand.note() and match (before.stroke, after.stroke) {
+  is_same_way = match (before.stroke, after.stroke) {
     (some(first), some(second)) => (first.velocity > 0) == (second.velocity > 0)
     (none, none) => true
     else => false
   }
+
+  is_same_way and before.hand.note() == after.hand.note() and before.performer == after.performer
 }
 
 // Vibrato aside, a string is tuned to its highest finger's note. It's left alone unless it's bowed.

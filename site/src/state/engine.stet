@@ -54,7 +54,7 @@ task run_frames {
 
 // The map and the lessons only count the player's own bowing.
 fn give_credit(elapsed: FrameTime) {
-  own_tone = if player.is_watching { none } else { @tone }
+  own_tone = if player.is_watching or @is_stalled { none } else { @report.own_tone() }
   playing = own_tone.map(heard => Playing {
     note: @report.note,
     tone: heard,

@@ -1,5 +1,5 @@
 // What the player's two hands are doing.
-import ../physics/cello { Gesture }
+import ../physics/cello { Gesture, Performer }
 import ../rules/bow { Bow, FrameTime, farthest, heaviest, lightest, nearest }
 import ../rules/demonstration { Move }
 import ../rules/hand { Finger, Hand }
@@ -22,7 +22,10 @@ var teacher_velocity = 0
 pub live is_watching = @driver == Driver.teacher
 
 pub fn gesture() -> Gesture {
-  Gesture { hand: @hand, stroke: @bow.stroke(), has_vibrato: @has_vibrato }
+  claim (result.performer == :teacher) == (@driver == Driver.teacher)
+
+  performer: Performer = if @is_watching { :teacher } else { :player }
+  Gesture { performer, hand: @hand, stroke: @bow.stroke(), has_vibrato: @has_vibrato }
 }
 
 pub fn press(finger: Finger) {
@@ -55,6 +58,9 @@ fn unpin() {
 pub fn set_vibrato(is_on: Bool) { @has_vibrato = is_on }
 
 pub fn take_bow(new_driver: Driver) {
+  // The player inherits neither the teacher's fingers nor the bow's speed.
+  claim if old @is_watching { @hand.fingers.is_empty() and @bow.velocity == 0 }
+
   stop_watching()
   @driver = new_driver
   @bow.land()

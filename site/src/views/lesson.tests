@@ -1,4 +1,4 @@
-import test_tabs { css, open_tab, wait }
+import test_tabs { becomes_true, css, open_tab, wait }
 
 import ../helpers { stage, stroke, text_of }
 
@@ -54,4 +54,22 @@ test "the teacher stops for the button, a finger, the pointer or another lesson"
   tab.click(each("Stop", "D3 on the D string", stage(), "Climb a scale"))
   wait(800ms)
   expect text_of(tab, ".note, .headline") == "D3 147 Hz|Bow lifted"
+}
+
+test "taking the bow from the teacher starts the count again, even in the same direction" {
+  set_time_limit(2m)
+  (lesson, tone) =
+    each(("Climb a scale", "Clean"), ("Make it whistle", "Whistle"), ("Make it crunch", "Crunch"))
+  tab = open_tab("/")
+  tab.set_frame_rate(20)
+  tab.click(lesson)
+  tab.click("Show me")
+  wait(650ms)
+  expect text_of(tab, ".headline") == tone
+  tab.key_down("right")
+  wait(120ms)
+  earned = css(".mark, .played, progress:not([value='0'])")
+  expect tab.count(earned) == 0
+  expect text_of(tab, ".headline") == "Listening…"
+  expect becomes_true(1s, () => tab.count(earned) > 0)
 }
