@@ -3,6 +3,7 @@ import widgets/dialog
 
 import ./physics/cello { Report }
 import ./rules/attempt { Attempt }
+import ./rules/stay { Finding, Stay }
 import ./rules/tone_map { ToneMap }
 import ./state/engine
 import ./state/keyboard
@@ -18,7 +19,7 @@ import ./views/stage { Stage }
 import ./views/verdict { Verdict }
 
 // The map and the lessons never hear of a tone that wasn't judged from the player's own slips.
-claim before survey.observe(_, tone, _) {
+claim before Stay.observe(_, _, tone, _) {
   tone is none or any Report.own_tone returned own { own == tone }
 }
 
@@ -28,7 +29,13 @@ claim before Attempt.observe(_, playing, _) {
   }
 }
 
+// Each mark was earned by a stay in its cell, and the map is only cleared after a yes.
+claim before ToneMap.mark(_, cell, tone) {
+  any Stay.observe returned earned { earned == Finding { cell, tone } }
+}
+
 claim never uses ToneMap.mark except [survey.observe]
+claim before survey.clear() { dialog.confirm returned true }
 
 fn press_key(event: KeyEvent) {
   speaker.wake()

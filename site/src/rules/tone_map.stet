@@ -23,6 +23,12 @@ pub fn column_of(distance: Distance) -> Column { (distance - nearest) / 10 }
 pub fn row_of(pressure: Pressure) -> Row { (pressure - 1) / 10 }
 
 pub fn Cell.of(stroke: Stroke) -> Cell {
+  // The columns are labeled from 3 cm, and each takes the distances that round to its label.
+  claim -5 <= stroke.distance - 10 * (result.column + 3) < 5
+  claim 10 * result.row < stroke.pressure <= 10 * (result.row + 1)
+  claim (result.pace == :slow) == (-180 < stroke.velocity < 180)
+  claim (result.pace == :fast) == (stroke.velocity < -360 or stroke.velocity > 360)
+
   speed = stroke.velocity.abs()
   pace: Pace = if speed < 180 { :slow } else if speed <= 360 { :medium } else { :fast }
   Cell { pace, column: column_of(stroke.distance), row: row_of(stroke.pressure) }
