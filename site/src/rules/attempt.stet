@@ -16,6 +16,7 @@ pub type Attempt {
   pub readonly progress: Int = 0,
   pitch: Streak<Int> = Streak(),
 }
+  claim @progress >= 0
 
 pub fn Attempt.new(take goal: Goal) -> Attempt { Attempt { goal } }
 
@@ -38,6 +39,25 @@ pub fn Attempt.next_note(self) -> Note? {
 }
 
 pub fn Attempt.observe(edit self, playing: Playing?, elapsed: FrameTime) {
+  // With no tone of the player's, a lesson comes no nearer to being passed. A pass is never undone.
+  claim if playing is none { @progress <= old @progress and @is_done() == old @is_done() }
+  claim @goal == old @goal and (@is_done() or not old @is_done())
+
+  // A tone has to be held without a break, and near enough to the bridge.
+  claim if not old @is_done() and @goal is :hold(tone, seconds, within) {
+    is_held = playing is some(now) and now.tone == tone and now.distance <= within
+    @progress == (if is_held { old @progress + elapsed } else { 0 })
+      and @is_done() == (@progress >= seconds * 1_000_000)
+  }
+
+  // A tune only moves on by one note, when that note is clean.
+  claim if @goal is :tune(notes) and @progress != old @progress {
+    @progress == old @progress + 1
+      and playing is some(now)
+      and now.tone == :clean
+      and notes.get(old @progress)?.pitch() == now.note.pitch()
+  }
+
   if @is_done() { return }
   match @goal {
     :hold(tone, _, within) => {

@@ -34,6 +34,14 @@ test "a repeated note has to be played twice" {
   expect attempt.progress == 2
 }
 
+test "a tune's note has to be clean for a twentieth of a second" {
+  var attempt = Attempt(Lesson.scale.goal())
+  for elapsed in [100_000, 49_999] { attempt.observe(clean_d, elapsed) }
+  expect attempt.progress == 0
+  attempt.observe(clean_d, 1)
+  expect attempt.progress == 1
+}
+
 test "a tune waits through wrong and rough notes, and takes the right pitch from any string" {
   var attempt = Attempt(Lesson.scale.goal())
   play(edit attempt, Playing { ..clean_d, tone: :crunch }, 5)
