@@ -42,6 +42,34 @@ test "a bow that's flicked toward an end doesn't run out until it gets there" {
   expect bow.has_run_out()
 }
 
+type UsualFrame = Int where 1_000 <= it <= longest_frame
+
+test "a bow that's flicked to an end runs out within a second, at any frame rate" (
+  start: HairPlace,
+  elapsed: UsualFrame,
+  is_down_bow: Bool,
+) {
+  var bow = Bow()
+  bow.carry_to(start)
+  bow.land()
+  bow.drag(if is_down_bow { hair_length } else { -hair_length })
+  for _ in 0..1_000_000 / elapsed { bow.advance(elapsed) }
+  expect bow.has_run_out()
+}
+
+test "a bow that's nudged the last of the way to an end stays run out, and makes no stroke" {
+  outward = each(1, -1)
+  var bow = Bow()
+  bow.land()
+  bow.drag(outward * 298_100)
+  draw(edit bow, 0, 100)
+  bow.drag(outward * 3_000)
+  for _ in 0..10 {
+    expect bow.has_run_out() and bow.stroke() is none
+    bow.advance(10_000)
+  }
+}
+
 test "a pointer that creeps outward runs the bow out at just 5 mm" {
   (place, outward) = each((0, -1), (hair_length, 1))
   var bow = Bow()
