@@ -8,6 +8,20 @@ pub const lightest = 5
 pub const heaviest = 100
 pub type Pressure = Int where lightest <= it <= heaviest
 
+// A pen's force goes from 0 to 1. One that's only hovering leaves the pressure alone.
+pub fn pressure_of_pen(force: F64) -> Pressure? {
+  claim (result is not none) == (force > 0.0)
+  claim if result is some(percent) and force <= 1.0 {
+    (F64(percent) - max(100.0 * force, 5.0)).abs() <= 0.501
+  }
+
+  if force > 0.0 {
+    (force * F64(heaviest)).round().to_int_clamped(lightest, heaviest)
+  } else {
+    none
+  }
+}
+
 // Distances are in millimeters from the bridge.
 pub const nearest = 25
 pub const farthest = 94

@@ -6,6 +6,14 @@ fn draw(edit bow: Bow, velocity: Int, frames: Int) {
   }
 }
 
+// A browser keeps a pen's force in 32 bits, so 0.7 arrives as a little less.
+test pressure_of_pen {
+  0.0         => none
+  0.001       => 5
+  0.699999988 => 70
+  1.0         => 100
+}
+
 test "the bow takes up the hand's speed" {
   var bow = Bow()
   bow.land()

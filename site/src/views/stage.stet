@@ -1,5 +1,5 @@
 // The cello from the end of the fingerboard to the bridge, where the pointer draws the bow.
-import ../rules/bow { hair_length, heaviest }
+import ../rules/bow { hair_length, heaviest, pressure_of_pen }
 import ../rules/notes { CelloString, Note }
 import ../state/engine
 import ../state/player
@@ -34,8 +34,8 @@ fn follow(event: PointerEvent) {
 
   @pointer_x = x
   player.set_distance(((bridge_y - y) / units_per_millimeter).round().to_int_clamped())
-  if event.pen and event.pressure > 0.0 {
-    player.set_pressure((event.pressure * F64(heaviest)).to_int_clamped())
+  if event.pen and pressure_of_pen(event.pressure) is some(pressure) {
+    player.set_pressure(pressure)
   }
 }
 
