@@ -119,6 +119,20 @@ test "neither a tremble nor a move toward the bridge runs the bow out" {
   }
 }
 
+test "a tremble ends at 5 mm of the bow, on a small screen or a large one" {
+  set_time_limit(2m)
+
+  // Any narrower, and the page crops away all that's beyond the ends of the hair.
+  (width, x, outward) = each((640, left_edge, -1.0), (1600, right_edge, 1.0))
+  tab = open_tab("/")
+  tab.resize(width, 900)
+  set_down(tab, x)
+  tab.point_at(stage(), x + 4.8 * outward, 181.0)
+  expect reading(tab) == fresh
+  tab.point_at(stage(), x + 5.2 * outward, 181.0)
+  expect reading(tab) == run_out
+}
+
 test "a bow that's pulled outward at an end runs out in silence" {
   set_time_limit(2m)
   tab = open_tab("/")
