@@ -44,6 +44,8 @@ pub fn Hand.press(edit self, finger: Finger) {
     @fingers.has(other) == (other == finger or old @fingers.has(other))
   }
 
+  claim @fingers == (if old @fingers.has(finger) { old @fingers } else { old @fingers + [finger] })
+
   if @fingers.has(finger) { return }
   @fingers.push(finger)
   @bowed_string = finger.note.string
@@ -54,6 +56,9 @@ pub fn Hand.lift(edit self, finger: Finger) {
   claim every other: Finger {
     @fingers.has(other) == (other != finger and old @fingers.has(other))
   }
+
+  claim @fingers == (old @fingers).filter(other => other != finger)
+  claim if @fingers.is_empty() { @bowed_string == old @bowed_string }
 
   @fingers.retain(other => other != finger)
   if @fingers.last() is some(newest) { @bowed_string = newest.note.string }

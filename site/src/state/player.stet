@@ -23,6 +23,7 @@ pub live is_watching = @driver == Driver.teacher
 
 pub fn gesture() -> Gesture {
   claim (result.performer == :teacher) == (@driver == Driver.teacher)
+  claim result.hand == @hand and result.stroke == @bow.stroke()
 
   performer: Performer = if @is_watching { :teacher } else { :player }
   Gesture { performer, hand: @hand, stroke: @bow.stroke(), has_vibrato: @has_vibrato }

@@ -18,6 +18,30 @@ test "each row of keys is a string, from its open note up" {
   expect text_of(tab, ".sounding small") == key.upper_ascii()
 }
 
+test "on every string, each key is heard over those behind it, and under those above" {
+  set_time_limit(2m)
+  (keys, names) = each(
+    ("zxcvbnm,", ["C2", "C♯2", "D2", "E♭2", "E2", "F2", "F♯2", "G2"]),
+    ("asdfghjk", ["G2", "A♭2", "A2", "B♭2", "B2", "C3", "C♯3", "D3"]),
+    ("qwertyui", ["D3", "E♭3", "E3", "F3", "F♯3", "G3", "A♭3", "A3"]),
+    ("12345678", ["A3", "B♭3", "B3", "C4", "C♯4", "D4", "E♭4", "E4"]),
+  )
+  tab = open_tab("/")
+  var held = List<Int>()
+  for stop in [1, 0, 5, 2, 7, 4, 6, 3, 7, 6, 5, 4, 1, 3, 0, 2] {
+    key = "{Char(keys[stop])}"
+    if held.has(stop) {
+      tab.key_up(key)
+      held.retain(other => other != stop)
+    } else {
+      tab.key_down(key)
+      held.push(stop)
+    }
+
+    expect text_of(tab, ".note").cut(' ').0 == names[held.max() else 0]
+  }
+}
+
 test "only the highest held finger sounds, and the others take over as it lifts" {
   tab = open_tab("/")
   tab.key_down("y")
