@@ -13,13 +13,13 @@ It's written in Stet, whose pages are experimental. It has only been tried in Ch
 |-|-|
 | Bow | Drag sideways on the cello. Or hold ← or →, with Shift for a slow bow. There's 60 cm of hair, and then you have to turn back. |
 | Distance | Drag lower to come nearer the bridge, or use the slider. |
-| Pressure | Use ↑ and ↓, the slider, or the wheel over the cello. |
+| Pressure | Use ↑ and ↓, the slider, or the wheel over the cello. A pen sets it by how hard you press. |
 | Notes | The rows that begin at Z, A, Q and 1 are the C, G, D and A strings. The first key is the open string, and each one after it is a semitone higher. You can also hold a note by touch, or click to pin a finger there until you click again or change strings. |
 
 ## The rules that it keeps
 
-1. **The tone is clean only when there's one slip per vibration over the recent stretch.** That's the last 0.15 seconds. Each slip has to come one vibration after the one before, to within a 32nd, and last no more than half of one. A new note, a stop or a turn of the bow starts the count again.
-2. **Advice comes from the measured slipping.** The code that gives it is passed the slips and the note's period, and knows nothing of the bow. Extra slips, or hair that hardly grips, mean "press more". Slips that come late mean "press less". If there are both, and the string was held for over a vibration, it says "press less".
+1. **The tone is clean only when there's one slip per vibration over the recent stretch.** That's the last 0.15 seconds. Each slip has to come one vibration after the one before, to within a 32nd, and last no more than half of one. A new note, a stop, a turn of the bow or taking it from the teacher starts the count again.
+2. **Advice comes from the measured slipping.** The code that gives it is passed the slips and the note's period, and knows nothing of the bow. Extra slips, or hair that hardly grips, are a whistle, and mean "press more". Slips that come late are a crunch, and mean "press less". If there are both, it's a crunch only if the string was held for over a vibration. No fault is named once the last four vibrations have kept time.
 3. **On each string, only the highest held finger sets the note.** The bow plays one string at a time, which is that of the newest finger.
 4. **The bow runs out.** The string is only driven by hair that passes over it. A bow has run out once it's drawn to an end, or pulled outward at one, and until it's turned back or lifted. One that has only been set down hasn't, wherever it is on its hair, and "Bow left" gives the longer way. Hands tremble, so that lasts until the pointer has been 5 mm of bow sideways from where it set the bow down. An arrow key counts at once.
 5. **Setting the bow down where it hovers never changes "Bow left".** A lifted bow stays put until the pointer moves sideways. A touch or a press somewhere new carries it there first.
@@ -29,25 +29,41 @@ All the strings and notes share one map, and pressure is scaled so that the stri
 
 ## What's proved
 
-These hold for every input, by the claims in site/src/rules.
+These hold for every input, in any call that returns. The numbers are those of the rules. The claims in site/src/app.stet and state/ also rely on Stet's experimental model of a page. No rule depends on a check at run time.
 
-- The counter begins a new slip each time that a stuck string lets go, and only then. It forgets none that's still in the recent stretch.
-- A stretch is judged clean exactly when its slips keep the timing in rule 1.
-- "Press less" needs a gap between slips that was longer than a vibration. "Press more" needs a slip that came early or lasted too long, and is never given if the string was held for over a vibration. A clean tone gets no advice. A full stretch always gets the right advice if the string slips at least half again too often throughout, or slips but is held for over two vibrations each time.
-- A string's note is its highest held finger, or the open string. Turning keys, touches and clicks into held fingers is only tested.
-- The bow stays on its hair, its speed is the hair that passed, and it has no speed outward at either end.
-- A bow has run out only if it's on the string, the hand has moved since setting it down, and there's under 5 mm of hair left in the way that it last moved. Putting a lifted bow on the string doesn't change the hair left, which is the longer way.
-- Only a clean tone marks a cell as sung, it marks no other, and no later tone unmarks it.
+1. **Clean.**
+   - A stretch is judged clean exactly when its slips keep the timing in rule 1.
+   - The counter begins a new slip each time that a stuck string lets go, and only then. It forgets none that's still in the recent stretch, and keeps none once the slip after it is 0.15 seconds and a vibration old.
+   - A new note, a stop, a turn or a change of hands empties the count, and no other gesture does. It then grows no faster than the sound is made, and stays empty while there's no stroke.
+   - The count is always timed for the note that the fingers make on the bowed string. Vibrato aside, that string is told to play the same note.
+2. **Whistle, crunch and advice.**
+   - Each word is given exactly when rule 2 says, after 0.15 seconds of counting. A slip is extra if it comes within three quarters of a vibration of the last, and the hair hardly grips if one lasts over half. The first gap isn't called early, since the count may have begun partway through it.
+   - A whistle always gets "press more", a crunch always gets "press less", and nothing else gets advice. Nobody is told to press more on a string that was held for over a vibration.
+3. **Fingers.** A string's note is its highest held finger, or the open string. The bow is on the newest finger's string.
+4. **Running out.**
+   - The bow stays on its hair, its speed is the hair that passed, and it has no speed outward at either end. Without a stroke, a string is asked for no speed and no grip.
+   - A bow has run out exactly when it's on the string, the hand's latest move took it to an end or pulled outward there, and it has stopped within 2 mm of that end. The pointer's moves count exactly when it has been 5 mm from where it landed, and a key's count at once.
+   - After each frame of a millisecond or more, a bow that's drawn to an end is either still moving toward it at 2.5 cm/s or more, or has run out. It stays run out as time passes and as the hand pulls outward, and turning back ends that at once.
+5. **Landing.** Putting a lifted bow on the string doesn't change the hair left, which is the longer way.
+6. **The map and the lessons.**
+   - A mark is earned exactly when every frame for 0.15 seconds has found the same tone and the same cell. That cell is the one for the stroke's speed, distance and pressure, and the page marks only what was earned.
+   - Only a clean tone marks a cell as sung, it marks no other, and no later tone unmarks it. "Clear" needs a yes.
+   - The teacher's gestures are labeled as the teacher's, and so is each count of them. Every tone that reaches the map or a lesson was judged from a count of the player's.
+   - A lesson only moves on for the tone that it asks for. A held tone has to be unbroken and near enough to the bridge, and a tune goes one clean note at a time.
+
+A pen's force becomes the nearest percent of pressure, and at least 5%. A pen with no force gives none.
 
 ## What's only tested
 
-- The physics: that every note sings in tune, that speed, pressure and distance each matter, and that following the advice leads to a clean tone.
-- That the bow does run out at an end and goes on saying so, and that a tremble doesn't count.
-- Everything that feeds those rules or uses their answers. That includes starting the count again, turning a note into a string's length, where a press sets the bow down, choosing the map's cell, and the lessons.
-- The controls, the figures and the drawings, by page tests.
-- The sound. test/sound.mjs plays the built page in Chromium, and measures its pitch and level. Nobody has judged it by ear yet.
+- The physics: that every note sings in tune, that speed, pressure and distance each matter, and that following the advice leads to a clean tone. A string glides to what it's told over about 12 ms, and no proof follows it there.
+- That the counter is told just when the bowed string slips, sample by sample. Each note's frequency, and that vibrato stays inside rule 1's leeway, are tested for all 32 notes.
+- Turning keys, touches, clicks and a pen into held fingers and moves of the bow. That includes where a press sets the bow down, and how many pixels make 5 mm.
+- The work of each frame: passing on the gesture, the bow's stroke and the time, and giving no verdict from a stalled audio thread.
+- That a tune does move on, that a repeated note has to be played again, and that marks and passes are saved.
+- The words, the controls, the figures and the drawings, by page tests.
+- The sound. test/sound.mjs plays the built page in Chromium, and measures its pitch and level. Nobody has judged it by ear yet, and test/pen.mjs uses Chromium's simulated pen.
 
-A pen's pressure also sets the bow's, which is neither proved nor tested. To run all the checks, use `stet prove --thorough` and `stet test --thorough --scripts`.
+To run all the checks, use `stet prove --thorough` and `stet test --thorough --scripts`.
 
 ## The code
 
