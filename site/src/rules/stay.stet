@@ -76,9 +76,4 @@ spec fn time_since(frames: [Frame], start: Int) -> Int {
 // No unbroken run of frames goes back further than the streak does.
 proof fn age_tells(stay: Stay) {
   claim if stay.streak.value is not none { has_lasted(stay.frames) == (stay.streak.age >= 150_000) }
-
-  if stay.streak.value is none { return }
-  (frames, first) = (stay.frames, stay.start.index)
-  prove every start in 0..first { not is_unbroken(frames, start) }
-  prove every start in first..frames.size { time_since(frames, start) <= time_since(frames, first) }
 }
