@@ -214,5 +214,7 @@ spec fn Bow.is_drawn_to_end(self) -> Bool {
 spec fn follows_hand(before: Bow, after: Bow, micrometers: Int) -> Bool {
   turns_back = if before.last_move > 0 { micrometers < 0 } else { micrometers > 0 }
   after.goal == max(0, min(before.goal + micrometers, hair_length))
+    and after.place == before.place
+    and after.last_move == (if micrometers == 0 { before.last_move } else { micrometers })
     and (if before.has_run_out() { after.has_run_out() == not turns_back })
 }
