@@ -58,7 +58,7 @@ A pen's force becomes the nearest percent of pressure, and at least 5%. A pen wi
 - The physics: that every note sings in tune, that speed, pressure and distance each matter, and that following the advice leads to a clean tone. A string glides to what it's told over about 12 ms, and no proof follows it there.
 - That the counter is told just when the bowed string slips, sample by sample. Each note's frequency, and that vibrato stays inside rule 1's leeway, are tested for all 32 notes.
 - Turning keys, touches, clicks and a pen into held fingers and moves of the bow. That includes where a press sets the bow down, and how many pixels make 5 mm.
-- The work of each frame: passing on the gesture, the bow's stroke and the time, and giving no verdict from a stalled audio thread.
+- The work of each frame: passing on the gesture, the bow's stroke and the time, and giving no verdict or credit from a stalled audio thread.
 - That a tune does move on, that a repeated note has to be played again, and that marks and passes are saved.
 - The words, the controls, the figures and the drawings, by page tests.
 - The sound. test/sound.mjs plays the built page in Chromium, and measures its pitch and level. Nobody has judged it by ear yet, and test/pen.mjs uses Chromium's simulated pen.

@@ -31,8 +31,8 @@ function addMicrophone() {
     const samples = new Float32Array(4096)
     analyser?.getFloatTimeDomainData(samples)
     const headline = document.querySelector(".headline")?.textContent
-    const { notesEarned } = window
-    return { headline, notesEarned, peak: Math.max(...samples.map(Math.abs)), hertz: pitchOf(samples) }
+    const { notesEarned, hasDroppedReport } = window
+    return { headline, notesEarned, hasDroppedReport, peak: Math.max(...samples.map(Math.abs)), hertz: pitchOf(samples) }
   }
 }
 
@@ -53,6 +53,23 @@ function interruptTeacher() {
     button("Stop").click()
     setTimeout(() => window.notesEarned = document.querySelectorAll(".played").length, 500)
   }, 10)
+}
+
+// This one stops the sound during a clean note, and looks at the first frame that isn't clean. If
+// the figure is still showing then, it wasn't a new count that ended the verdict and the progress.
+async function interruptPlayer() {
+  const find = selector => document.querySelector(selector)
+  const isClean = () => find(".headline").textContent === "Clean"
+  find("[title='Save your bow']").click()
+  while (!window.hasDroppedReport) {
+    while (!isClean()) await new Promise(requestAnimationFrame)
+    audio.resume = async () => {}
+    await audio.suspend()
+    while (isClean()) await new Promise(requestAnimationFrame)
+    window.hasDroppedReport = find(".rate strong").textContent === "1.0" && find("progress").value === 0
+    delete audio.resume
+    await audio.resume()
+  }
 }
 
 await withTab(process.env.SITE, async (url, send) => {
@@ -96,6 +113,8 @@ await withTab(process.env.SITE, async (url, send) => {
 
   await run(`(${interruptTeacher})()`)
   await expect("a late report of the teacher's note earns nothing", ({ notesEarned }) => notesEarned === 0)
+  await run(`(${interruptPlayer})()`)
+  await expect("a stalled report gets no verdict or credit", heard => heard.hasDroppedReport, { isBowing: true })
   await expect("the sound comes back on the open D", singsAt(146.8), { isBowing: true })
 
   await run(`[...document.querySelectorAll("button")].find(it => it.textContent === "Mute").click()`)
