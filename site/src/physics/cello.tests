@@ -1,5 +1,6 @@
+import ../rules/bow { Bow }
 import ../rules/notes { highest_stop }
-import ../rules/tone { advise, judge }
+import ../rules/tone { Advice, advise, judge }
 import ./helpers { bowed, bowing, good_stroke, open_d, sustain }
 
 test "every note sings under a moderate bow, within 10 cents of its pitch" {
@@ -37,6 +38,37 @@ test "following the advice leads to a clean tone, from the lightest bow or the h
   }
 
   expect judge(cello.stretch) == :clean
+}
+
+data Bowing {
+  note: Note,
+  decimeters_a_second: Int where 1 <= it <= 6,
+  tenths_of_pressure: Int where 1 <= it <= 10,
+  centimeters_from_bridge: Int where 3 <= it <= 9,
+  follows_a_turn: Bool,
+}
+
+// The advice at each hundredth of a second of a steady down-bow, as the bow gathers speed.
+fn advice_during(way: Bowing) -> List<Advice?> {
+  var cello = Cello(), held = Bow(), advice = List<Advice?>()
+  (held.pressure, held.distance) = (10 * way.tenths_of_pressure, 10 * way.centimeters_from_bridge)
+  held.carry_to(200_000)
+  held.land()
+  for frame in (if way.follows_a_turn { -30 } else { 0 })..60 {
+    held.pull(way.decimeters_a_second * (if frame < 0 { -1_000 } else { 1_000 }))
+    held.advance(10_000)
+    sustain(edit cello, Gesture { ..bowing(way.note, good_stroke), stroke: held.stroke() }, 1)
+    if held.velocity > 0 { advice.push(advise(cello.stretch)) }
+  }
+
+  advice
+}
+
+test "a steady stroke that's too light is never told to press less" (way: Bowing) {
+  advice = advice_during(way)
+  if advice[30..].all(given => given == Advice.press_more) {
+    expect not advice.has(Advice.press_less)
+  }
 }
 
 test "a light flick that follows a crunch is told to press more" {
