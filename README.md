@@ -19,7 +19,7 @@ It's written in Stet, whose pages are experimental. It has only been tried in Ch
 ## The rules that it keeps
 
 1. **The tone is clean only when there's one slip per vibration over the recent stretch.** That's the last 0.15 seconds. Each slip has to come one vibration after the one before, to within a 32nd, and last no more than half of one. A new note, a stop, a turn of the bow or taking it from the teacher starts the count again.
-2. **Advice comes from the measured slipping.** The code that gives it is passed the slips and the note's period, and knows nothing of the bow. Extra slips, or hair that hardly grips, are a whistle, and mean "press more". Slips that come late are a crunch, and mean "press less". If there are both, it's a crunch only if the string was held for over a vibration. No fault is named once the last four vibrations have kept time.
+2. **Advice comes from the measured slipping.** The code that gives it is passed the slips and the note's period, and knows nothing of the bow. Extra slips, or hair that hardly grips, are a whistle, and mean "press more". Slips that come late are a crunch, and mean "press less". If there are both, it's a crunch only if the string was held for over a vibration. No fault is named for a single past hold among extra slips, since that's how a light stroke begins, or once the last four vibrations have kept time.
 3. **On each string, only the highest held finger sets the note.** The bow plays one string at a time, which is that of the newest finger.
 4. **The bow runs out.** The string is only driven by hair that passes over it. A bow has run out once it's drawn to an end, or pulled outward at one, and until it's turned back or lifted. One that has only been set down hasn't, wherever it is on its hair, and "Bow left" gives the longer way. Hands tremble, so that lasts until the pointer has been 5 mm of bow sideways from where it set the bow down. An arrow key counts at once.
 5. **Setting the bow down where it hovers never changes "Bow left".** A lifted bow stays put until the pointer moves sideways. A touch or a press somewhere new carries it there first.
@@ -55,7 +55,7 @@ A pen's force becomes the nearest percent of pressure, and at least 5%. A pen wi
 
 ## What's only tested
 
-- The physics: that every note sings in tune, that speed, pressure and distance each matter, and that following the advice leads to a clean tone. A string glides to what it's told over about 12 ms, and no proof follows it there.
+- The physics: that every note sings in tune, that speed, pressure and distance each matter, that a steady stroke that's too light is never told to press less, and that following the advice leads to a clean tone. A string glides to what it's told over about 12 ms, and no proof follows it there.
 - That the counter is told just when the bowed string slips, sample by sample. Each note's frequency, and that vibrato stays inside rule 1's leeway, are tested for all 32 notes.
 - Turning keys, touches, clicks and a pen into held fingers and moves of the bow. That includes where a press sets the bow down, and how many pixels make 5 mm.
 - The work of each frame: passing on the gesture, the bow's stroke and the time, and giving no verdict or credit from a stalled audio thread.

@@ -40,6 +40,13 @@ fn is_settling(stretch: Stretch) -> Bool {
   count >= 4 and keeps_time(stretch, stretch.finished[count - 4..])
 }
 
+// Even a bow that's too light begins its stroke by dragging the string aside. So a single hold
+// among extra slips could be either fault, and only the slips that follow will tell.
+fn is_ambiguous(stretch: Stretch) -> Bool {
+  holds = stretch.finished.count(cycle => cycle.stuck > stretch.period)
+  holds == 1 and stretch.current.stuck <= stretch.period and has_extra_slip(stretch)
+}
+
 fn any_cycle(stretch: Stretch, fits: fn(Cycle) -> Bool) -> Bool {
   fits(stretch.current) or stretch.finished.any(cycle => fits(cycle))
 }
@@ -48,7 +55,9 @@ fn any_cycle(stretch: Stretch, fits: fn(Cycle) -> Bool) -> Bool {
 pub fn judge(stretch: Stretch) -> Tone? {
   claim (result == :clean) == has_one_slip_per_vibration(stretch)
 
-  spec is_open_to_blame = has_lasted(stretch) and not has_just_settled(stretch)
+  spec is_open_to_blame = has_lasted(stretch)
+    and not has_just_settled(stretch)
+    and not (broke_its_only_hold(stretch) and slipped_early(stretch))
   claim (result == :whistle)
     == (is_open_to_blame and lost_its_grip(stretch) and not was_held(stretch))
   claim (result == :crunch)
@@ -64,7 +73,7 @@ pub fn judge(stretch: Stretch) -> Tone? {
   period = stretch.period
   if not stretch.is_full() { return none }
   if keeps_time(stretch, stretch.finished) { return :clean }
-  if is_settling(stretch) { return none }
+  if is_settling(stretch) or is_ambiguous(stretch) { return none }
   if any_cycle(stretch, cycle => cycle.stuck > period) { return :crunch }
   if any_cycle(stretch, cycle => is_skating(cycle, period)) { return :whistle }
   if has_extra_slip(stretch) { return :whistle }
@@ -138,18 +147,30 @@ spec fn has_kept_time(stretch: Stretch, cycles: [Cycle]) -> Bool {
     }
 }
 
-// A slip lasted over half a vibration, or came within three quarters of one of the slip before.
+// A slip lasted over half a vibration, or came early.
 spec fn lost_its_grip(stretch: Stretch) -> Bool {
   (period, finished) = (stretch.period, stretch.finished)
   2 * stretch.current.slipped > period
     or (any cycle in finished { 2 * cycle.slipped > period })
-    or (any i in 1..finished.size { 4 * (finished[i].slipped + finished[i].stuck) < 3 * period })
+    or slipped_early(stretch)
+}
+
+// A slip came within three quarters of a vibration of the slip before.
+spec fn slipped_early(stretch: Stretch) -> Bool {
+  (period, finished) = (stretch.period, stretch.finished)
+  any i in 1..finished.size { 4 * (finished[i].slipped + finished[i].stuck) < 3 * period }
 }
 
 // The string stuck to the hair for over a whole vibration.
 spec fn was_held(stretch: Stretch) -> Bool {
   stretch.current.stuck > stretch.period
     or any cycle in stretch.finished { cycle.stuck > stretch.period }
+}
+
+// That happened just once, and it's over.
+spec fn broke_its_only_hold(stretch: Stretch) -> Bool {
+  stretch.current.stuck <= stretch.period
+    and stretch.finished.count(cycle => cycle.stuck > stretch.period) == 1
 }
 
 // A slip was more than a 32nd of a vibration late, or the next one is.

@@ -48,6 +48,16 @@ test "a count that begins partway through a vibration hasn't found an extra slip
   expect judge(stretch) == :crunch and advise(stretch) == :press_less
 }
 
+test "one hold among extra slips gets no verdict, unless it's still going on or comes again" {
+  var stretch = repeating([(40, 160)])
+  play(edit stretch, [(40, 900)])
+  expect judge(stretch) == :crunch
+  play(edit stretch, [(40, 160)], times: 2)
+  expect judge(stretch) is none
+  play(edit stretch, [(40, 900), (40, 160)])
+  expect judge(stretch) == :crunch
+}
+
 test "each fault begins just past its limit" {
   (cycle, tone) = each(
     ((40, 259), some(Tone.whistle)),
