@@ -35,6 +35,23 @@ test "a tune shows its keys, moves on as each note sings, and can be played agai
   expect text_of(tab, ".next") == "C Z"
 }
 
+test "a note that turns rough and recovers hasn't been played twice, until the bow turns" {
+  set_time_limit(2m)
+  tab = open_tab("/")
+  tab.click("Twinkle, Twinkle")
+  tab.point_at(stage(), 20.0, 181.0)
+  tab.key_down("right")
+  for (pressure, tone) in [("60", "Clean"), ("90", "Crunch"), ("60", "Clean")] {
+    tab.type("Pressure", pressure)
+    wait(700ms)
+    expect text_of(tab, ".played b, .headline") == "D|{tone}"
+  }
+
+  tab.key_down("left")
+  wait(700ms)
+  expect text_of(tab, ".played b, .headline") == "D|D|Clean"
+}
+
 test "the teacher plays the lesson, and earns the player nothing" {
   set_time_limit(2m)
   tab = open_tab("/")
