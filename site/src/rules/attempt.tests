@@ -1,3 +1,6 @@
+import ../physics/cello { Cello, Gesture }
+import ../physics/helpers { bowing, good_stroke, open_d, sustain }
+import ./bow { Stroke }
 import ./lessons { Lesson }
 
 const clean_d = Playing { note: Note { string: :d }, tone: :clean, distance: 40 }
@@ -49,4 +52,36 @@ test "a tune waits through wrong and rough notes, and takes the right pitch from
   expect attempt.progress == 0
   play(edit attempt, Playing { ..clean_d, note: Note { string: :g, stop: 7 } }, 5)
   expect attempt.progress == 1
+}
+
+type Change = carry_on | lean | turn | stop | tap_finger
+type Changes = List<Change> where it.size <= 4
+
+fn listen(edit attempt: Attempt, edit cello: Cello, gesture: Gesture, hundredths: Int) {
+  for _ in 0..hundredths {
+    sustain(edit cello, gesture, 1)
+    report = cello.report()
+    playing = report.own_tone().map(tone => Playing { note: report.note, tone, distance: 60 })
+    attempt.observe(playing, 10_000)
+  }
+}
+
+test "a tune counts a note once for each time that it's begun and sings" (changes: Changes) {
+  var attempt = Attempt(:tune(List.filled(9, open_d))), cello = Cello()
+  var stroke = good_stroke, times_begun = 1
+  listen(edit attempt, edit cello, bowing(open_d, stroke), 60)
+  for change in changes {
+    if change == :turn { stroke.velocity = -stroke.velocity }
+    gesture = match change {
+      :carry_on | :turn => bowing(open_d, stroke)
+      :lean => bowing(open_d, Stroke { ..stroke, pressure: 90 })
+      :stop => Gesture {}
+      :tap_finger => bowing(Note { string: :d, stop: 2 }, stroke)
+    }
+
+    if change is :turn | :stop | :tap_finger { times_begun += 1 }
+    listen(edit attempt, edit cello, gesture, 10)
+    listen(edit attempt, edit cello, bowing(open_d, stroke), 60)
+    expect attempt.progress == times_begun
+  }
 }
