@@ -23,7 +23,7 @@ It's written in Stet, whose pages are experimental. It has only been tried in Ch
 3. **On each string, only the highest held finger sets the note.** The bow plays one string at a time, which is that of the newest finger.
 4. **The bow runs out.** The string is only driven by hair that passes over it. A bow has run out once it's drawn to an end, or pulled outward at one, and until it's turned back or lifted. One that has only been set down hasn't, wherever it is on its hair, and "Bow left" gives the longer way. Hands tremble, so that lasts until the pointer has been 5 mm of bow sideways from where it set the bow down. An arrow key counts at once.
 5. **Setting the bow down where it hovers never changes "Bow left".** A lifted bow stays put until the pointer moves sideways. A touch or a press somewhere new carries it there first.
-6. **The map marks what you've made sing.** A cell is marked once a tone has lasted 0.15 seconds with the bow in that cell. One that has sung stays marked until you clear the map. "Show me" earns no marks and passes no lessons.
+6. **The map marks what you've made sing.** A cell is marked once a tone has lasted 0.15 seconds with the bow in that cell. One that has sung stays marked until you clear the map. "Show me" earns no marks and passes no lessons. A tune's repeated note has to be begun again, by the bow or by a finger.
 
 All the strings and notes share one map, and pressure is scaled so that the strings answer alike. As on a real cello, the same bowing can sing or whistle depending on how the note began, so a mark isn't a promise. The map and the lessons that you've passed are kept in your browser.
 
@@ -49,7 +49,7 @@ These hold for every input, in any call that returns. The numbers are those of t
    - A mark is earned exactly when every frame for 0.15 seconds has found the same tone and the same cell. That cell is the one for the stroke's speed, distance and pressure, and the page marks only what was earned.
    - Only a clean tone marks a cell as sung, it marks no other, and no later tone unmarks it. "Clear" needs a yes.
    - The teacher's gestures are labeled as the teacher's, and so is each count of them. Every tone that reaches the map or a lesson was judged from a count of the player's.
-   - A lesson only moves on for the tone that it asks for. A held tone has to be unbroken and near enough to the bridge, and a tune goes one clean note at a time.
+   - A lesson only moves on for the tone that it asks for. A held tone has to be unbroken and near enough to the bridge, and a tune goes one clean note at a time, never twice in a row on the same count.
 
 A pen's force becomes the nearest percent of pressure, and at least 5%. A pen with no force gives none.
 
@@ -59,7 +59,7 @@ A pen's force becomes the nearest percent of pressure, and at least 5%. A pen wi
 - That the counter is told just when the bowed string slips, sample by sample. Each note's frequency, and that vibrato stays inside rule 1's leeway, are tested for all 32 notes.
 - Turning keys, touches, clicks and a pen into held fingers and moves of the bow. That includes where a press sets the bow down, and how many pixels make 5 mm.
 - The work of each frame: passing on the gesture, the bow's stroke and the time, and giving no verdict or credit from a stalled audio thread.
-- That a tune does move on, that a repeated note has to be played again, and that marks and passes are saved.
+- That a tune does move on, that it's told which count each tone came from, and that marks and passes are saved.
 - The words, the controls, the figures and the drawings, by page tests.
 - The sound. test/sound.mjs plays the built page in Chromium, and measures its pitch and level. Nobody has judged it by ear yet, and test/pen.mjs uses Chromium's simulated pen.
 

@@ -2,7 +2,8 @@
 // thread, so the slips that are judged are the very ones that are heard.
 import math { tau }
 
-import ../rules/bow { Stroke }
+import ../rules/attempt { Playing }
+import ../rules/bow { Distance, Stroke }
 import ../rules/hand { Hand }
 import ../rules/notes { CelloString, Note }
 import ../rules/slips { Stretch, sample_rate }
@@ -45,6 +46,7 @@ pub data Report {
   note: Note,
   string: Waveguide,
   stretch: Stretch,
+  count_number: Int,
   samples_played: Int,
 }
 
@@ -56,6 +58,11 @@ pub fn Report.own_tone(self) -> Tone? {
   judge(@stretch)
 }
 
+// What a lesson is told about a tone that was judged from this report.
+pub fn Report.playing(self, tone: Tone, distance: Distance) -> Playing {
+  Playing { note: @note, tone, distance, count_number: @count_number }
+}
+
 type Voice { string: Waveguide, samples_to_ring: Int = 0 }
 
 pub type Cello {
@@ -65,6 +72,8 @@ pub type Cello {
   note_age: Int = 0,
   samples_played: Int = 0,
   pub readonly stretch: Stretch,
+  // How many times the count has started again.
+  count_number: Int = 0,
 }
   claim @voices.size == CelloString.all.size
   claim is_timed_for(@stretch, @gesture.hand.note())
@@ -93,9 +102,9 @@ pub fn Cello.play(edit self, gesture: Gesture) {
 
   // A new note, a stop, a turn or a change of hands starts the count again, and nothing else does.
   claim if carries_on(old @gesture, gesture) {
-    @stretch == old @stretch
+    @stretch == old @stretch and @count_number == old @count_number
   } else {
-    @stretch.is_empty()
+    @stretch.is_empty() and @count_number == old @count_number + 1
   }
 
   note = gesture.hand.note()
@@ -105,7 +114,11 @@ pub fn Cello.play(edit self, gesture: Gesture) {
   // Slips from another note or another stroke say nothing about this one.
   is_new_stroke =
     gesture.direction() != @gesture.direction() or gesture.performer != @gesture.performer
-  if is_new_note or is_new_stroke { @stretch = empty_stretch(note) }
+  if is_new_note or is_new_stroke {
+    @stretch = empty_stretch(note)
+    @count_number += 1
+  }
+
   @gesture = gesture
   @gesture_age = 0
 }
@@ -140,7 +153,7 @@ pub fn Cello.fill(edit self, edit block: [F32]) {
 pub fn Cello.report(self) -> Report {
   claim result.note == @gesture.hand.note() and result.stretch == @stretch
   claim is_timed_for(result.stretch, result.note)
-  claim result.performer == @gesture.performer
+  claim result.performer == @gesture.performer and result.count_number == @count_number
 
   note = @gesture.hand.note()
   string = @voices[Int(note.string)].string
@@ -149,6 +162,7 @@ pub fn Cello.report(self) -> Report {
     note,
     string,
     stretch: @stretch,
+    count_number: @count_number,
     samples_played: @samples_played,
   }
 }

@@ -8,13 +8,16 @@ import ./tone { Tone }
 // A tune's note counts once it has been clean for this many microseconds.
 const note_time = 50_000
 
-pub data Playing { note: Note, tone: Tone, distance: Distance }
+// The count of slips gets a new number each time that a note is begun, by the bow or by a finger.
+pub data Playing { note: Note, tone: Tone, distance: Distance, count_number: Int }
 
 pub type Attempt {
   pub readonly goal: Goal,
   // This counts microseconds for a tone that's to be held, and notes for a tune.
   pub readonly progress: Int = 0,
   pitch: Streak<Int> = Streak(),
+  // The number of the count that last moved a tune on.
+  credited_count: Int? = none,
 }
   claim @progress >= 0
 
@@ -58,6 +61,13 @@ pub fn Attempt.observe(edit self, playing: Playing?, elapsed: FrameTime) {
       and notes.get(old @progress)?.pitch() == now.note.pitch()
   }
 
+  // One long note only counts once, even if it turns rough and recovers.
+  claim if @goal is :tune(_) and @progress != old @progress {
+    @credited_count == playing?.count_number and @credited_count != old @credited_count
+  } else {
+    @credited_count == old @credited_count
+  }
+
   if @is_done() { return }
   match @goal {
     :hold(tone, _, within) => {
@@ -65,11 +75,12 @@ pub fn Attempt.observe(edit self, playing: Playing?, elapsed: FrameTime) {
       @progress = if fits { @progress + elapsed } else { 0 }
     }
     :tune(notes) => {
-      // One long note only counts once, so a repeated note has to be bowed again.
-      age_before = @pitch.age
       @pitch.observe(clean_pitch(playing), elapsed)
-      is_new = age_before < note_time <= @pitch.age
-      if is_new and @pitch.value == notes[@progress].pitch() { @progress += 1 }
+      has_sung = @pitch.age >= note_time and @pitch.value == notes[@progress].pitch()
+      if has_sung and playing?.count_number != @credited_count {
+        @progress += 1
+        @credited_count = playing?.count_number
+      }
     }
   }
 }

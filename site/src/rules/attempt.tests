@@ -3,7 +3,7 @@ import ../physics/helpers { bowing, good_stroke, open_d, sustain }
 import ./bow { Stroke }
 import ./lessons { Lesson }
 
-const clean_d = Playing { note: Note { string: :d }, tone: :clean, distance: 40 }
+const clean_d = Playing { note: Note { string: :d }, tone: :clean, distance: 40, count_number: 1 }
 
 fn play(edit attempt: Attempt, playing: Playing?, tenths: Int) {
   for _ in 0..tenths { attempt.observe(playing, 100_000) }
@@ -34,6 +34,9 @@ test "a repeated note has to be played twice" {
   expect attempt.progress == 1
   play(edit attempt, none, 1)
   play(edit attempt, clean_d, 2)
+  expect attempt.progress == 1
+  play(edit attempt, none, 1)
+  play(edit attempt, Playing { ..clean_d, count_number: 2 }, 2)
   expect attempt.progress == 2
 }
 
@@ -61,8 +64,7 @@ fn listen(edit attempt: Attempt, edit cello: Cello, gesture: Gesture, hundredths
   for _ in 0..hundredths {
     sustain(edit cello, gesture, 1)
     report = cello.report()
-    playing = report.own_tone().map(tone => Playing { note: report.note, tone, distance: 60 })
-    attempt.observe(playing, 10_000)
+    attempt.observe(report.own_tone().map(tone => report.playing(tone, 60)), 10_000)
   }
 }
 
@@ -81,7 +83,7 @@ test "a tune counts a note once for each time that it's begun and sings" (change
 
     if change is :turn | :stop | :tap_finger { times_begun += 1 }
     listen(edit attempt, edit cello, gesture, 10)
-    listen(edit attempt, edit cello, bowing(open_d, stroke), 60)
+    listen(edit attempt, edit cello, bowing(open_d, stroke), 100)
     expect attempt.progress == times_begun
   }
 }

@@ -16,8 +16,7 @@ test "the teacher's playing would pass each lesson, and never runs out of bow" {
       held.advance(10_000)
       expect not held.has_run_out()
       sustain(edit cello, Gesture { ..bowing(move.note, move.stroke), stroke: held.stroke() }, 1)
-      playing =
-        judge(cello.stretch).map(tone => Playing { note: move.note, tone, distance: held.distance })
+      playing = judge(cello.stretch).map(tone => cello.report().playing(tone, held.distance))
       attempt.observe(playing, 10_000)
     }
   }

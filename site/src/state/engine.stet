@@ -4,7 +4,6 @@ import browser
 import sound
 
 import ../physics/cello { Cello }
-import ../rules/attempt { Playing }
 import ../rules/bow { FrameTime, longest_frame }
 import ../rules/slips { sample_rate }
 import ../rules/tone { advise, judge }
@@ -55,12 +54,7 @@ task run_frames {
 // The map and the lessons only count the player's own bowing.
 fn give_credit(elapsed: FrameTime) {
   own_tone = if player.is_watching or @is_stalled { none } else { @report.own_tone() }
-  playing = own_tone.map(heard => Playing {
-    note: @report.note,
-    tone: heard,
-    distance: player.bow.distance,
-  })
-
+  playing = own_tone.map(heard => @report.playing(heard, player.bow.distance))
   survey.observe(player.bow.stroke(), own_tone, elapsed)
   practice.observe(playing, elapsed)
 }
