@@ -39,3 +39,10 @@ test "the player's note is drawn with its finger and bow in place, and stays aft
   expect tab.attribute(css(".finger"), "cx") == "121.8"
   expect tab.attribute(css(".hold circle"), "cx") == "305.6"
 }
+
+test "the teacher's note isn't called the player's" {
+  tab = open_tab("/")
+  tab.click("Show me")
+  wait(1s)
+  expect text_of(tab, ".subject") == "Teacher’s D3, 294 times slower"
+}
