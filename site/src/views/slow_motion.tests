@@ -46,3 +46,18 @@ test "the teacher's note isn't called the player's" {
   wait(1s)
   expect text_of(tab, ".subject") == "Teacher’s D3, 294 times slower"
 }
+
+test "the film is named for whoever played last, as the bow changes hands on one note" {
+  set_time_limit(2m)
+  owners = each(["Your", "Teacher’s", "Your"], ["Teacher’s", "Your", "Teacher’s"])
+  lesson = each("Make it sing", "Make it whistle", "Make it crunch")
+  tab = open_tab("/")
+  tab.set_frame_rate(20)
+  tab.click(lesson)
+  for owner in owners {
+    if owner == "Your" { tab.key_down("right") } else { tab.click("Show me") }
+    wait(900ms)
+    expect text_of(tab, ".subject") == "{owner} D3, 294 times slower"
+    if owner == "Your" { tab.key_up("right") }
+  }
+}
