@@ -1,5 +1,5 @@
 // Chooses what's shown in slow motion.
-import ../physics/cello { Cello, Gesture, Report }
+import ../physics/cello { Cello, Gesture, Performer, Report }
 import ../physics/film { Film }
 import ../rules/bow { FrameTime, Stroke }
 import ../rules/notes { Note }
@@ -11,7 +11,7 @@ import ../rules/tone { Tone, judge }
 // and the scrape at the end of a stroke doesn't replace the stroke.
 const steady_time = 250_000
 
-pub data Subject { note: Note, tone: Tone }
+pub data Subject { performer: Performer, note: Note, tone: Tone }
 
 pub var film = example_film()
 
@@ -29,7 +29,7 @@ fn example_film() -> Film {
 
 // The last film goes on looping after the bow is lifted, when there's time to look at it.
 pub fn advance(report: Report, elapsed: FrameTime) {
-  sounding = judge(report.stretch).map(tone => Subject { note: report.note, tone })
+  sounding = judge(report.stretch).map(tone => Subject { performer: report.performer, note: report.note, tone })
   @streak.observe(sounding, elapsed)
 
   has_ended = @film.advance(F64(elapsed) / 1e6)

@@ -1,3 +1,5 @@
+.slow-motion h2 { white-space: nowrap; }
+.subject { text-align: end; }
 svg { border-radius: 8px; background: var(--well); }
 polyline { fill: none; stroke: var(--tone); stroke-linejoin: round; }
 text { fill: var(--faint); font-size: 11px; }

@@ -1,4 +1,5 @@
 // The whole string, with the nut on the left as it is on the fingerboard.
+import ../physics/cello { Performer }
 import ../physics/film { seconds_per_vibration }
 import ../physics/waveguide { Point }
 import ../rules/tone { Tone }
@@ -8,6 +9,11 @@ const nut_x = 14.0
 const bridge_x = 338.0
 const middle_y = 66.0
 const swing_height = 42.0
+
+table possessive_of(performer: Performer) -> Str {
+  :player  => "Your"
+  :teacher => "Teacher’s"
+}
 
 table caption_for(tone: Tone) -> Str {
   :clean   => "One kink runs round the string, and knocks it free of the hair once on each lap."
@@ -33,7 +39,8 @@ pub view SlowMotion() {
       <h2>"In slow motion"</h2>
       <p class="subject">
         if projector.subject is some(subject) {
-          "Your {subject.note.name()}, {(subject.note.hertz() * seconds_per_vibration).to_fixed(0)} times slower"
+          slowing = (subject.note.hertz() * seconds_per_vibration).to_fixed(0)
+          "{possessive_of(subject.performer)} {subject.note.name()}, {slowing} times slower"
         } else {
           "An example, until you play"
         }
