@@ -203,6 +203,17 @@ test "pressing again in the middle of a stroke doesn't change the bow that's lef
   expect text_of(tab, ".hair b, .headline") == "40 cm|Bow at rest"
 }
 
+test "a pointer that has waited for the teacher to finish doesn't change the bow that's left" {
+  set_time_limit(2m)
+  tab = open_tab("/")
+  tab.click("Show me")
+  tab.point_at(stage(), 400.0, 181.0)
+  wait(2200ms)
+  expect text_of(tab, ".hair b, .headline") == "56 cm|Bow lifted"
+  tab.pointer_down()
+  expect text_of(tab, ".hair b, .headline") == "56 cm|Bow at rest"
+}
+
 test "a still pointer sets the bow down where it hovers, however it got there" {
   set_time_limit(3m)
   x = each(left_edge, 400.0, right_edge)
