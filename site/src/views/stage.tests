@@ -233,3 +233,29 @@ test "a still pointer sets the bow down where it hovers, however it got there" {
   expect reading(tab) == "{hair}|Bow at rest|Draw it steadily."
   expect tab.attribute(css(".bow"), "transform") == place
 }
+
+test "wherever the pointer went while the bow was busy, only a later sideways move carries it" {
+  set_time_limit(3m)
+  (driver, x) = (each("teacher", "left", "right"), each(left_edge, 700.0))
+  tab = open_tab("/")
+  tab.set_frame_rate(10)
+  if driver == "teacher" { tab.press_in("Show me", "enter") } else { tab.key_down(driver) }
+  tab.point_at(stage(), x, 181.0)
+  wait(300ms)
+  if driver == "teacher" { tab.press_in("Stop", "enter") } else { tab.key_up(driver) }
+
+  place = tab.attribute(css(".bow"), "transform")
+  tab.point_at(stage(), x, 205.0)
+  tab.pointer_down()
+  tab.pointer_up()
+  expect tab.attribute(css(".bow"), "transform") == place
+  tab.point_at(stage(), right_edge, 205.0)
+  expect tab.attribute(css(".bow"), "transform") == "translate(600 0)"
+}
+
+test "a press that takes the bow from the teacher brings it to the pointer" {
+  tab = open_tab("/")
+  tab.click("Show me")
+  set_down(tab, right_edge)
+  expect tab.attribute(css(".bow"), "transform") == "translate(600 0)"
+}
