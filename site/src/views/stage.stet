@@ -20,19 +20,27 @@ fn string_x(string: CelloString) -> F64 { center_x + 36.0 * (F64(Int(string)) - 
 
 fn micrometers(units: F64) -> Int { (units * 1000.0).to_int_clamped(-hair_length, hair_length) }
 
-fn follow(event: PointerEvent) {
+fn point_of(event: PointerEvent) -> (F64, F64) {
   scale = stage_width / event.width
-  (x, y) = (event.x * scale, event.y * scale)
+  (event.x * scale, event.y * scale)
+}
+
+fn carry_bow_to(x: F64) {
+  player.carry_bow_to(hair_length / 2 + micrometers(x - center_x))
+}
+
+fn follow(event: PointerEvent) {
+  if player.driver is some(:pointer(id)) and id != event.id { return }
+  (x, y) = point_of(event)
+  travel = x - @pointer_x
+  @pointer_x = x
   match player.driver {
     // A stroke can leave the bow hovering away from the pointer, and a press alone mustn't move it.
-    none => if x != @pointer_x {
-      player.carry_bow_to(hair_length / 2 + micrometers(x - center_x))
-    }
-    some(:pointer(id)) if id == event.id => player.drag_bow(micrometers(x - @pointer_x))
+    none => if travel != 0.0 { carry_bow_to(x) }
+    some(:pointer(_)) => player.drag_bow(micrometers(travel))
     else => return
   }
 
-  @pointer_x = x
   player.set_distance(((bridge_y - y) / units_per_millimeter).round().to_int_clamped())
   if event.pen and pressure_of_pen(event.pressure) is some(pressure) {
     player.set_pressure(pressure)
@@ -40,7 +48,11 @@ fn follow(event: PointerEvent) {
 }
 
 fn land(event: PointerEvent) {
-  player.stop_watching()
+  if player.is_watching {
+    player.stop_watching()
+    carry_bow_to(point_of(event).0)
+  }
+
   if event.button != 0 or player.driver is not none { return }
   follow(event)
   player.take_bow(:pointer(event.id))
