@@ -259,3 +259,23 @@ test "a press that takes the bow from the teacher brings it to the pointer" {
   set_down(tab, right_edge)
   expect tab.attribute(css(".bow"), "transform") == "translate(600 0)"
 }
+
+test "a drag carries on after a brush of an arrow key, without the travel that it missed" {
+  set_time_limit(2m)
+  tab = open_tab("/")
+  set_down(tab, 200.0)
+  tab.key_down("left")
+  tab.point_at(stage(), 600.0, 181.0)
+  tab.key_up("left")
+  drag(tab, 600.0, 800.0, 800ms)
+  expect text_of(tab, ".hair b, .headline") == "36 cm|Clean"
+}
+
+test "an arrow that's still held has the bow again when the other comes up" {
+  set_time_limit(2m)
+  tab = open_tab("/")
+  tab.key_down("right")
+  stroke(tab, "left", 200ms)
+  wait(600ms)
+  expect text_of(tab, ".speed b, .hair b") == "25 cm/s|20 cm"
+}
