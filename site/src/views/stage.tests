@@ -279,3 +279,29 @@ test "an arrow that's still held has the bow again when the other comes up" {
   wait(600ms)
   expect text_of(tab, ".speed b, .hair b") == "25 cm/s|20 cm"
 }
+
+type Control = pointer | left | right
+
+// There are six orders.
+fn in_order(number: Int) -> List<Control> {
+  List.filled_by(3, i => Control.all[(number + i * (1 + number / 3)) % 3])
+}
+
+test "the bow is on the string for just as long as anything holds it" {
+  set_time_limit(3m)
+  presses = in_order(each(0..6))
+  tab = open_tab("/")
+  tab.point_at(stage(), 400.0, 181.0)
+  for number in 0..6 {
+    for control in presses {
+      if control == :pointer { tab.pointer_down() } else { tab.key_down(control.name) }
+    }
+
+    for control in in_order(number) {
+      expect tab.count(css(".lifted")) == 0
+      if control == :pointer { tab.pointer_up() } else { tab.key_up(control.name) }
+    }
+
+    expect tab.count(css(".lifted")) == 1
+  }
+}
