@@ -14,11 +14,15 @@ pub type Driver = pointer(id: Int) | arrow(direction: Int) | teacher
 
 pub var hand = Hand()
 pub var bow = Bow()
-pub var driver: Driver? = none
 pub var has_vibrato = true
 var arrow_speed = usual_speed
 var teacher_velocity = 0
 
+// All that are holding the bow. The last one moves it, and that's the newest arrow if there is one.
+var holders: List<Driver> = []
+
+pub live driver: Driver? = @holders.last()
+pub live held_pointer: Driver? = @holders.first_where(holder => holder is :pointer(_))
 pub live is_watching = @driver == Driver.teacher
 
 pub fn gesture() -> Gesture {
@@ -63,15 +67,14 @@ pub fn take_bow(new_driver: Driver) {
   claim if old @is_watching { @hand.fingers.is_empty() and @bow.velocity == 0 }
 
   stop_watching()
-  @driver = new_driver
+  @holders.retain(holder => holder != new_driver)
+  if new_driver is :pointer(_) { @holders.insert(0, new_driver) } else { @holders.push(new_driver) }
   @bow.land()
 }
 
-// This does nothing if something else has taken the bow since.
 pub fn release_bow(old_driver: Driver) {
-  if @driver != old_driver { return }
-  @driver = none
-  @bow.lift()
+  @holders.retain(holder => holder != old_driver)
+  if @holders.is_empty() { @bow.lift() }
 }
 
 pub fn carry_bow_to(place: Int) { @bow.carry_to(place) }
@@ -110,7 +113,7 @@ pub fn stop_watching() {
 }
 
 pub fn let_go() {
-  @driver = none
+  @holders.clear()
   @bow.lift()
   @hand.lift_all()
 }

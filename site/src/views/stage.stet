@@ -30,7 +30,7 @@ fn carry_bow_to(x: F64) {
 }
 
 fn follow(event: PointerEvent) {
-  if player.driver is some(:pointer(id)) and id != event.id { return }
+  if player.held_pointer is some(:pointer(id)) and id != event.id { return }
   (x, y) = point_of(event)
   travel = x - @pointer_x
   @pointer_x = x
@@ -53,7 +53,7 @@ fn land(event: PointerEvent) {
     carry_bow_to(point_of(event).0)
   }
 
-  if event.button != 0 or player.driver is not none { return }
+  if event.button != 0 or player.held_pointer is not none { return }
   follow(event)
   player.take_bow(:pointer(event.id))
 }
