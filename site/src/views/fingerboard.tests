@@ -103,6 +103,14 @@ test "no finger is left down by a shortcut, or by leaving the tab" {
   expect tab.count(css(".key[aria-pressed=true]")) == 0
 }
 
+test "a pinned finger is still there after reading the help" {
+  tab = open_tab("/")
+  tab.click("E3 on the D string")
+  tab.click("Help")
+  tab.click("Back to the cello")
+  expect text_of(tab, ".note") == "E3 165 Hz"
+}
+
 test "a key chooses its string even after a click on another" {
   tab = open_tab("/")
   tab.click(each("B3 on the A string", css(".letter", text: "A")))
