@@ -1,6 +1,6 @@
 import test_tabs { css, open_tab, wait }
 
-import ../helpers { stage, text_of }
+import ../helpers { stage, stroke, text_of }
 
 with test_tabs
 
@@ -109,6 +109,37 @@ test "a pinned finger is still there after reading the help" {
   tab.click("Help")
   tab.click("Back to the cello")
   expect text_of(tab, ".note") == "E3 165 Hz"
+}
+
+type Interruption = help | question | other_tab | command_key
+
+test "an interruption lets go of the keys and the bow, and leaves the pin" {
+  set_time_limit(2m)
+  interruption = Interruption.all[each(0..Interruption.all.size)]
+  tab = open_tab("/")
+  if interruption == :question { stroke(tab, "left", 700ms) }
+  tab.click("E3 on the D string")
+  tab.key_down("y")
+  tab.key_down("right")
+  match interruption {
+    :help => for button in ["Help", "Back to the cello"] { tab.click(button) }
+    :question => for button in ["Clear", "Cancel"] { tab.click(button) }
+    :other_tab => {
+      tab.hide()
+      tab.show()
+    }
+    :command_key => tab.press("meta+c")
+  }
+
+  expect text_of(tab, ".note, .key[aria-pressed=true] b") == "E3 165 Hz|E"
+  expect tab.count(css(".lifted")) == 1
+}
+
+test "an interrupted teacher leaves no finger down" {
+  tab = open_tab("/")
+  tab.click("E3 on the D string")
+  for button in ["Ode to Joy", "Show me", "Help", "Back to the cello"] { tab.click(button) }
+  expect text_of(tab, ".note, .key[aria-pressed=true] b") == "D3 147 Hz"
 }
 
 test "a key chooses its string even after a click on another" {
