@@ -14,7 +14,7 @@ It's written in Stet, whose pages are experimental. It has only been tried in Ch
 | Bow | Drag sideways on the cello. Or hold ← or →, with Shift for a slow bow. If several are held, the newest arrow moves it. There's 60 cm of hair, and then you have to turn back. |
 | Distance | Drag lower to come nearer the bridge, or use the slider. |
 | Pressure | Use ↑ and ↓, the slider, or the wheel over the cello. A pen sets it by how hard you press. |
-| Notes | The rows that begin at Z, A, Q and 1 are the C, G, D and A strings. The first key is the open string, and each one after it is a semitone higher. You can also hold a note by touch, or click to pin a finger there until you click again or change strings. |
+| Notes | The rows that begin at Z, A, Q and 1 are the C, G, D and A strings. The first key is the open string, and each one after it is a semitone higher. You can also hold a note by touch, or click to pin a finger there until you click again, change strings or press "Show me". |
 
 ## The rules that it keeps
 

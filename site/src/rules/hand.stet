@@ -70,6 +70,13 @@ pub fn Hand.lift_all(edit self) {
   @fingers.clear()
 }
 
+pub fn Hand.lift_unpinned(edit self) {
+  claim @fingers == (old @fingers).filter(finger => finger.holder == :pin)
+
+  @fingers.retain(finger => finger.holder == :pin)
+  if @fingers.last() is some(newest) { @bowed_string = newest.note.string }
+}
+
 // A finger that lands behind the highest, or on another string, never changes a string's note.
 pub proof fn other_fingers_are_not_heard(hand: Hand, finger: Finger, string: CelloString) {
   require finger.note.string != string or finger.note.stop <= hand.stop_on(string)

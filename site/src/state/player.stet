@@ -109,13 +109,16 @@ pub fn follow_teacher(move: Move) {
 }
 
 pub fn stop_watching() {
-  if @is_watching { let_go() }
+  if not @is_watching { return }
+  @hand.lift_all()
+  let_go()
 }
 
+// A pin stays, since it has no release that the page could miss.
 pub fn let_go() {
   @holders.clear()
   @bow.lift()
-  @hand.lift_all()
+  @hand.lift_unpinned()
 }
 
 // A key or a button that's released in another window is never reported.
