@@ -41,13 +41,13 @@ These hold for every input, in any call that returns. The numbers are those of t
    - A whistle always gets "press more", a crunch always gets "press less", and nothing else gets advice. Nobody is told to press more on a string that was held for over a vibration.
 3. **Fingers.** A string's note is its highest held finger, or the open string. The bow is on the newest finger's string.
 4. **Running out.**
-   - The bow stays on its hair, its speed is the hair that passed, and it has no speed outward at either end. Without a stroke, a string is asked for no speed and no grip.
+   - The bow stays on its hair, its speed is the hair that passed, and it has no speed outward at either end. The bowed string is asked for the stroke's own speed and distance, and any other for no speed and no grip.
    - A bow has run out exactly when it's on the string, the hand's latest move took it to an end or pulled outward there, and it has stopped within 2 mm of that end. The pointer's moves count exactly when it has been 5 mm from where it landed, and a key's count at once.
    - After each frame of a millisecond or more, a bow that's drawn to an end is either still moving toward it at 2.5 cm/s or more, or has run out. It stays run out as time passes and as the hand pulls outward, and turning back ends that at once.
 5. **Landing.** Putting a lifted bow on the string doesn't change the hair left, which is the longer way.
 6. **The map and the lessons.**
    - A mark is earned exactly when every frame for 0.15 seconds has found the same tone and the same cell. That cell is the one for the stroke's speed, distance and pressure, and the page marks only what was earned.
-   - Only a clean tone marks a cell as sung, it marks no other, and no later tone unmarks it. "Clear" needs a yes.
+   - Only a clean tone marks a cell as sung, and no later tone unmarks it. Until then it shows its latest fault, and marking one cell changes no other. "Clear" needs a yes.
    - The teacher's gestures are labeled as the teacher's, and so is each count of them. Every tone that reaches the map or a lesson was judged from a count of the player's.
    - A lesson only moves on for the tone that it asks for. A held tone has to be unbroken and near enough to the bridge, and a tune goes one clean note at a time, never twice in a row on the same count.
 

@@ -236,11 +236,16 @@ spec fn carries_on(before: Gesture, after: Gesture) -> Bool {
   is_same_way and before.hand.note() == after.hand.note() and before.performer == after.performer
 }
 
-// Vibrato aside, a string is tuned to its highest finger's note. It's left alone unless it's bowed.
+// Vibrato aside, a string is tuned to its highest finger's note. It's left alone unless it's bowed,
+// and then it gets the stroke's own speed and distance.
 spec fn obeys(contact: Contact, gesture: Gesture, string: CelloString) -> Bool {
   note = Note { string, stop: gesture.hand.stop_on(string) }
   is_rocked = gesture.has_vibrato and note.stop > 0
   is_bowed = gesture.stroke is not none and string == gesture.hand.bowed_string
   (is_rocked or identical(contact.period, 48_000.0 / note.hertz()))
     and (is_bowed or (contact.velocity == 0.0 and contact.grip == 0.0))
+    and (if is_bowed and gesture.stroke is some(stroke) {
+      identical(contact.velocity, F64(stroke.velocity) / 1000.0)
+        and identical(contact.place, F64(stroke.distance) / 690.0)
+    })
 }

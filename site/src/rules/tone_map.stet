@@ -53,5 +53,11 @@ pub fn ToneMap.mark(edit self, cell: Cell, tone: Tone) {
       == ((old @marks).get(other) == Tone.clean or (other == cell and tone == :clean))
   }
 
+  // A cell shows its latest fault until it has sung, and no other cell's mark is lost or changed.
+  claim @marks.get(cell) == tone or (old @marks).get(cell) == Tone.clean
+  claim every other: Cell {
+    other == cell or @marks.get(other) == (old @marks).get(other)
+  }
+
   if @is_news(cell, tone) { @marks[cell] = tone }
 }

@@ -29,7 +29,8 @@ fn example_film() -> Film {
 
 // The last film goes on looping after the bow is lifted, when there's time to look at it.
 pub fn advance(report: Report, elapsed: FrameTime) {
-  sounding = judge(report.stretch).map(tone => Subject { performer: report.performer, note: report.note, tone })
+  sounding = judge(report.stretch)
+    .map(tone => Subject { performer: report.performer, note: report.note, tone })
   @streak.observe(sounding, elapsed)
 
   has_ended = @film.advance(F64(elapsed) / 1e6)
