@@ -48,7 +48,7 @@ These hold for every input, in any call that returns. The numbers are those of t
 6. **The map and the lessons.**
    - A mark is earned exactly when every frame for 0.15 seconds has found the same tone and the same cell. That cell is the one for the stroke's speed, distance and pressure, and the page marks only what was earned.
    - Only a clean tone marks a cell as sung, and no later tone unmarks it. Until then it shows its latest fault, and marking one cell changes no other. "Clear" needs a yes.
-   - The teacher's gestures are labeled as the teacher's, and so is each count of them. Every tone that reaches the map or a lesson was judged from a count of the player's.
+   - The teacher's gestures are labeled as the teacher's, and so is each count of them. The map and the lessons are given the tone of the latest count, with its note and the bow as it is now. They get no tone while the teacher plays, from a count of the teacher's, or while the audio thread is taken to be stalled.
    - A lesson only moves on for the tone that it asks for. A held tone has to be unbroken and near enough to the bridge, and a tune goes one clean note at a time, never twice in a row on the same count.
 
 A pen's force becomes the nearest percent of pressure, and at least 5%. A pen with no force gives none.
@@ -57,9 +57,9 @@ A pen's force becomes the nearest percent of pressure, and at least 5%. A pen wi
 
 - The physics: that every note sings in tune, that speed, pressure and distance each matter, that a steady stroke that's too light is never told to press less, and that following the advice leads to a clean tone. A string glides to what it's told over about 12 ms, and no proof follows it there.
 - That the counter is told just when the bowed string slips, sample by sample. Each note's frequency, and that vibrato stays inside rule 1's leeway, are tested for all 32 notes.
-- Turning keys, touches, clicks and a pen into held fingers and moves of the bow. That includes where a press sets the bow down, and how many pixels make 5 mm.
-- The work of each frame: passing on the gesture, the bow's stroke and the time, and giving no verdict or credit from a stalled audio thread.
-- That a tune does move on, that it's told which count each tone came from, and that marks and passes are saved.
+- Turning keys, touches, clicks and a pen into held fingers and moves of the bow. That includes where a press sets the bow down, which of several holders moves it, and how many pixels make 5 mm.
+- The work of each frame: passing on the gesture, the count and the time, noticing that the audio thread has stalled, and showing no verdict then.
+- That a tune does move on, and that marks and passes are saved.
 - The words, the controls, the figures and the drawings, by page tests.
 - The sound. test/sound.mjs plays the built page in Chromium, and measures its pitch and level. Nobody has judged it by ear yet, and test/pen.mjs uses Chromium's simulated pen.
 

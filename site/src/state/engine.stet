@@ -6,7 +6,7 @@ import sound
 import ../physics/cello { Cello }
 import ../rules/bow { FrameTime, longest_frame }
 import ../rules/slips { sample_rate }
-import ../rules/tone { advise, judge }
+import ../rules/tone { Tone, advise, judge }
 import ./player
 import ./practice
 import ./projector
@@ -51,12 +51,17 @@ task run_frames {
   }
 }
 
-// The map and the lessons only count the player's own bowing.
+// The map and the lessons only count the player's own bowing, by the latest report.
+pub fn own_tone() -> Tone? {
+  claim result
+    == (if player.is_watching or 150_000 < @silence < 400_000 { none } else { @report.own_tone() })
+
+  if player.is_watching or @is_stalled { none } else { @report.own_tone() }
+}
+
 fn give_credit(elapsed: FrameTime) {
-  own_tone = if player.is_watching or @is_stalled { none } else { @report.own_tone() }
-  playing = own_tone.map(heard => @report.playing(heard, player.bow.distance))
-  survey.observe(player.bow.stroke(), own_tone, elapsed)
-  practice.observe(playing, elapsed)
+  survey.observe(player.bow.stroke(), own_tone(), elapsed)
+  practice.observe(own_tone().map(heard => @report.playing(heard, player.bow.distance)), elapsed)
 }
 
 fn play_silently(take cello: Cello, elapsed: FrameTime) -> Cello {

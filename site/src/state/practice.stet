@@ -5,6 +5,7 @@ import storage
 import ../rules/attempt { Attempt, Playing }
 import ../rules/bow { FrameTime }
 import ../rules/lessons { Lesson }
+import ./engine
 import ./player
 
 data Record { passed: List<Lesson> = [] }
@@ -27,6 +28,14 @@ pub fn open(chosen: Lesson) {
 }
 
 pub fn observe(playing: Playing?, elapsed: FrameTime) {
+  // A lesson goes by the latest count, and the bow as it is now.
+  proved require playing?.tone == engine.own_tone()
+  proved require if playing is some(now) {
+    now.note == engine.report.note
+      and now.count_number == engine.report.count_number
+      and now.distance == player.bow.distance
+  }
+
   if @attempt.is_done() { return }
   @attempt.observe(playing, elapsed)
   finished = @lesson
