@@ -1,0 +1,40 @@
+#!/usr/bin/env node
+// Plays the built page in browsers that can't make its sound, which a page test can't arrange.
+import assert from "node:assert/strict"
+import { setTimeout as sleep } from "node:timers/promises"
+import { withTab } from "./support/chromium.mjs"
+
+const faults = {
+  "no Web Audio": "delete window.AudioContext",
+}
+
+// This runs in the page.
+function readPage() {
+  const parts = document.querySelectorAll(".masthead :is(button, .badge), .for-mouse, .headline, [role=alert]")
+  return [...parts].map(part => part.textContent).filter(Boolean).join("|")
+}
+
+for (const [fault, source] of Object.entries(faults)) {
+  await withTab(process.env.SITE, async (url, send) => {
+    const arrow = type => send("Input.dispatchKeyEvent", { type, code: "ArrowRight", key: "ArrowRight" })
+
+    async function expect(wanted) {
+      let reading
+      for (let tries = 0; reading !== wanted && tries < 250; tries++) {
+        await sleep(100)
+        reading = (await send("Runtime.evaluate", { expression: `(${readPage})()` })).result.value
+      }
+      assert.equal(`${fault}: ${reading}`, `${fault}: ${wanted}`)
+    }
+
+    await send("Page.enable")
+    await send("Page.addScriptToEvaluateOnNewDocument", { source })
+    await send("Page.navigate", { url })
+    await expect("Help|Mute|← Press on the cello and drag →|Bow lifted")
+    await arrow("keyDown")
+    await expect("Help|No sound here|Clean")
+    await arrow("keyUp")
+    await expect("Help|No sound here|Bow lifted")
+    console.log(`ok: with ${fault}, the page says so and goes on judging`)
+  })
+}
