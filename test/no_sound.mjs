@@ -5,6 +5,9 @@ import { setTimeout as sleep } from "node:timers/promises"
 import { withTab } from "./support/chromium.mjs"
 
 const faults = {
+  "no audio thread": "delete window.AudioWorkletNode; delete BaseAudioContext.prototype.audioWorklet",
+  "a script that won't load": "AudioWorklet.prototype.addModule = () => Promise.reject(new DOMException('', 'AbortError'))",
+  "a refused context": "window.AudioContext = function () { throw new DOMException('', 'NotSupportedError') }",
   "no Web Audio": "delete window.AudioContext",
 }
 
