@@ -2,7 +2,7 @@
 
 Draw a bow across a simulated cello string that can sing, whistle or crunch, and see where the good tone lies. There are no recordings. The page works out the string sticking to the hair and slipping, 48,000 times a second, and you hear the same slips that it counts. It draws the string in slow motion, maps the combinations that have sung, and has nine short lessons, each of which it can play for you.
 
-It's written in Stet, whose pages are experimental. It has only been tried in Chromium, and its sound needs https or localhost.
+It's written in Stet, whose pages are experimental. It has only been tried in Chromium, and its sound needs https or localhost. Where it can't make sound, it says so and goes on judging in silence.
 
     stet run --watch    # serves the page
     stet release        # writes the site to site/dist
@@ -61,7 +61,7 @@ A pen's force becomes the nearest percent of pressure, and at least 5%. A pen wi
 - The work of each frame: passing on the gesture, the count and the time, noticing that the audio thread has stalled, and showing no verdict then.
 - That a tune does move on, and that marks and passes are saved.
 - The words, the controls, the figures and the drawings, by page tests.
-- The sound. test/sound.mjs plays the built page in Chromium, and measures its pitch and level. Nobody has judged it by ear yet, and test/pen.mjs uses Chromium's simulated pen.
+- The sound. test/sound.mjs plays the built page in Chromium, and measures its pitch and level. test/no_sound.mjs takes the sound away in four ways. Nobody has judged it by ear yet, and test/pen.mjs uses Chromium's simulated pen.
 
 To run all the checks, use `stet prove --thorough` and `stet test --thorough --scripts`.
 

@@ -21,8 +21,9 @@ const longest_silence = 400_000
 pub var report = Cello().report()
 pub live tone = if @is_stalled { none } else { judge(@report.stretch) }
 pub live advice = if @is_stalled { none } else { advise(@report.stretch) }
-pub var has_no_sound = false
+pub live has_no_sound = @has_no_audio_thread or (speaker.has_woken and speaker.context is none)
 
+var has_no_audio_thread = false
 var silence = longest_silence
 live is_stalled = oldest_report < @silence < longest_silence
 
@@ -77,7 +78,7 @@ task play_aloud {
 
   context = speaker.context else return
   var (bridge, audible) = await sound.keep(context, () => Cello(), Cello.fill) else {
-    @has_no_sound = true
+    @has_no_audio_thread = true
     return
   }
 

@@ -15,6 +15,7 @@ table Resonance | hertz: F64 | sharpness: F64 | decibels: F64 {
   bridge        | 2100.0     | 1.2            | 6.0
 }
 
+pub var has_woken = false
 pub var context: AudioContext? = none
 pub var is_muted = false
 var output: GainNode? = none
@@ -24,14 +25,17 @@ var output: GainNode? = none
 pub action wake() {
   overlap if running
 
-  if @context is none and window.supports("AudioContext") {
-    @context = AudioContext(latency_hint: :interactive, sample_rate: sample_rate)
-  }
-
+  @has_woken = true
+  if @context is none { @context = new_context() }
   audio = @context else return
   if audio.state != :running {
     await audio.resume() catch _ {}
   }
+}
+
+fn new_context() -> AudioContext? {
+  if not window.supports("AudioContext") { return none }
+  AudioContext(latency_hint: :interactive, sample_rate: sample_rate) catch _ { return none }
 }
 
 pub fn toggle_mute() {

@@ -96,7 +96,7 @@ pub view Stage() {
       </g>
       if cue() is some(words) { <Cue words={words}/> }
     </g>
-    if speaker.context is none and not player.bow.is_on_string { <Invitation/> }
+    if not speaker.has_woken and not player.bow.is_on_string { <Invitation/> }
   </svg>
 }
 
