@@ -149,6 +149,9 @@ pub fn Bow.advance(edit self, elapsed: FrameTime) {
   claim @is_drawn_to_end() == old @is_drawn_to_end()
   claim if old @has_run_out() { @has_run_out() }
 
+  // The guard that keeps it on its hair can never fail.
+  claim never panics
+
   var travel = (@goal - @place) * elapsed / (elapsed + lag)
   if @has_run_out() {
     // It creeps the last of the way, too slowly to count as a new stroke.
