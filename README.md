@@ -7,6 +7,14 @@ It's written in Stet, whose pages are experimental. It has only been tried in Ch
     stet run --watch    # serves the page
     stet release        # writes the site to site/dist
 
+## Questions for the owner
+
+The spec leaves these open.
+
+- **Should a key draw a fast bow?** The arrows bow at 12 or 25 cm/s, so only a pointer can mark the map's "Fast" chart. The keyboard can do everything else.
+- **Should a mark mean that a note can begin there?** Today it means that one has sung there. At 6 cm from the bridge, a singing open D stays clean right down to 5% pressure, where a fresh stroke whistles. Marking only where a note began would give a narrower map that's slower to fill.
+- **Should "Show me" put back your pressure and distance?** Today it leaves the teacher's, so that you can try them.
+
 ## How to play
 
 | | |
@@ -23,7 +31,7 @@ It's written in Stet, whose pages are experimental. It has only been tried in Ch
 3. **On each string, only the highest held finger sets the note.** The bow plays one string at a time, which is that of the newest finger.
 4. **The bow runs out.** The string is only driven by hair that passes over it. A bow has run out once it's drawn to an end, or pulled outward at one, and until it's turned back or lifted. One that has only been set down hasn't, wherever it is on its hair, and "Bow left" gives the longer way. Hands tremble, so that lasts until the pointer has been 5 mm of bow sideways from where it set the bow down. An arrow key counts at once.
 5. **Setting the bow down where it hovers never changes "Bow left".** A lifted bow stays put until the pointer moves sideways. A touch or a press somewhere new carries it there first.
-6. **The map marks what you've made sing.** A cell is marked once a tone has lasted 0.15 seconds with the bow in that cell. One that has sung stays marked until you clear the map. "Show me" earns no marks and passes no lessons. A tune's repeated note has to be begun again, by the bow or by a finger.
+6. **The map marks what you've made sing.** A cell is marked once a tone has lasted 0.15 seconds with the bow in that cell. One that has sung stays marked until you clear the map. "Show me" earns no marks and passes no lessons. A tune's repeated note has to be begun again, by the bow or by a finger. A break in the sound can pass for that, since it starts a new count.
 
 All the strings and notes share one map, and pressure is scaled so that the strings answer alike. As on a real cello, the same bowing can sing or whistle depending on how the note began, so a mark isn't a promise. The map and the lessons that you've passed are kept in your browser.
 
