@@ -49,7 +49,7 @@ These hold for every input, in any call that returns. The numbers are those of t
    - A whistle always gets "press more", a crunch always gets "press less", and nothing else gets advice. Nobody is told to press more on a string that was held for over a vibration.
 3. **Fingers.** A string's note is its highest held finger, or the open string. The bow is on the newest finger's string.
 4. **Running out.**
-   - The bow stays on its hair, its speed is the hair that passed, and it has no speed outward at either end. The bowed string is asked for the stroke's own speed and distance, and any other for no speed and no grip.
+   - The bow stays on its hair, its speed is the hair that passed, and it has no speed outward at either end. A string is asked for its stroke's own speed and distance, and without one for no speed and no grip.
    - A bow has run out exactly when it's on the string, the hand's latest move took it to an end or pulled outward there, and it has stopped within 2 mm of that end. The pointer's moves count exactly when it has been 5 mm from where it landed, and a key's count at once.
    - After each frame of a millisecond or more, a bow that's drawn to an end is either still moving toward it at 2.5 cm/s or more, or has run out. It stays run out as time passes and as the hand pulls outward, and turning back ends that at once.
 5. **Landing.** Putting a lifted bow on the string doesn't change the hair left, which is the longer way.
