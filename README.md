@@ -7,14 +7,6 @@ It's written in Stet, whose pages are experimental. It has only been tried in Ch
     stet run --watch    # serves the page
     stet release        # writes the site to site/dist
 
-## Questions for the owner
-
-The spec leaves these open.
-
-- **Should a key draw a fast bow?** The arrows bow at 12 or 25 cm/s, so only a pointer can mark the map's "Fast" chart. The keyboard can do everything else.
-- **Should a mark mean that a note can begin there?** Today it means that one has sung there. At 6 cm from the bridge, a singing open D stays clean right down to 5% pressure, where a fresh stroke whistles. Marking only where a note began would give a narrower map that's slower to fill.
-- **Should "Show me" put back your pressure and distance?** Today it leaves the teacher's, so that you can try them.
-
 ## How to play
 
 | | |
@@ -32,8 +24,16 @@ The spec leaves these open.
 4. **The bow runs out.** The string is only driven by hair that passes over it. A bow has run out once it's drawn to an end, or pulled outward at one, and until it's turned back or lifted. One that has only been set down hasn't, wherever it is on its hair, and "Bow left" gives the longer way. Hands tremble, so that lasts until the pointer has been 5 mm of bow sideways from where it set the bow down. An arrow key counts at once.
 5. **Setting the bow down where it hovers never changes "Bow left".** A lifted bow stays put until the pointer moves sideways. A touch or a press somewhere new carries it there first.
 6. **The map marks what you've made sing.** A cell is marked once a tone has lasted 0.15 seconds with the bow in that cell. One that has sung stays marked until you clear the map. "Show me" earns no marks and passes no lessons. A tune's repeated note has to be begun again, by the bow or by a finger. A break in the sound can pass for that, since it starts a new count.
+7. **A mark means that a note has sung there,** and not that one can begin there. As on a real cello, the same bowing can sing or whistle depending on how the note began.
+8. **Keys draw no fast bow.** The arrows bow at 12 or 25 cm/s, so only a pointer can mark the map's "Fast" chart.
+9. **"Show me" leaves the teacher's pressure and distance,** so that you can try them.
+10. **A take is what you just played.** It begins with your first stroke, and ends after three seconds without one, or when "Show me" or playback starts. The closing silence isn't part of it, and only its last 30 seconds are kept and judged. A new take replaces the old one only once it has a verdict. The teacher's playing never enters or replaces one, and reloading forgets it.
+11. **A take shows a tone or advice only where your own measured slips gave it,** for that note at that moment. A new note begins when the fingered note changes, or the bow starts or turns. The same pitch on another string is a new note. The strip marks each place where the bow ran out, which is at its end if that happened after the last stroke and before the bow was lifted.
+12. **A note's result is the verdict that it had longest.** Ties go to crunch, then whistle, and a note with no verdict isn't counted. The summary names the fault that lasted longest over the whole take, with ties as before, then the note that had most of it, the earliest if tied, and its advice. There's nothing to correct if neither fault totals 0.3 seconds and every counted note sang.
+13. **Looking at a take or hearing it never changes the take, marks the map or moves a lesson on.** Picking changes no setting either. A pick lasts until you drop it or the take changes. The arrows pick, and don't bow, only while the strip has the keyboard's focus, which a click or a touch doesn't give it.
+14. **Playback sounds as it did the first time.** It starts at the picked note, or at the next one if you picked a rest. The bow, fingers, gauges and verdict follow it, and the slow motion keeps its last film. "Stop", bowing, fingering or "Show me" ends it at once, and so does whatever lets go of the keys: Help, "Clear", the Command key or leaving the page. Your own pressure, distance and vibrato can't be changed while it plays. However it ends, they come back first, with your string and pinned finger. Mute applies, and with no sound it plays silently.
 
-All the strings and notes share one map, and pressure is scaled so that the strings answer alike. As on a real cello, the same bowing can sing or whistle depending on how the note began, so a mark isn't a promise. The map and the lessons that you've passed are kept in your browser.
+All the strings and notes share one map, and pressure is scaled so that the strings answer alike. The map and the lessons that you've passed are kept in your browser.
 
 ## What's proved
 
