@@ -67,7 +67,7 @@ type Voice { string: Waveguide, samples_to_ring: Int = 0 }
 
 pub type Cello {
   voices: List<Voice>,
-  gesture: Gesture,
+  pub readonly gesture: Gesture,
   gesture_age: Int = 0,
   note_age: Int = 0,
   samples_played: Int = 0,

@@ -1,3 +1,5 @@
+import ./bow { Bow }
+import ./moment { Direction }
 import ./slips { Stretch }
 
 // Has the string slip and then stick for each pair of times in turn.
@@ -16,4 +18,13 @@ pub fn repeating(pattern: [(Int, Int)]) -> Stretch {
   var stretch = Stretch(400)
   play(edit stretch, pattern, times: 40)
   stretch
+}
+
+// A bow that's going at 25 cm/s.
+pub fn moving_bow(direction: Direction) -> Bow {
+  var held = Bow()
+  held.land()
+  held.pull(if direction == :down { 20_000 } else { -20_000 })
+  held.advance(20_000)
+  held
 }

@@ -1,0 +1,47 @@
+import ../rules/helpers { moving_bow }
+import ../rules/moment { Bowing }
+import ../rules/notes { Note }
+import ./cello { Performer }
+import ./helpers as physics { bowing, good_stroke, open_d, sustain }
+
+// Draws a down-bow for a tenth of a second.
+fn draw(edit booth: Booth, note: Note, performer: Performer = :player) {
+  var block = List.filled(480, F32(0.0))
+  booth.play(Gesture { ..bowing(note, good_stroke), performer }, moving_bow(:down))
+  for _ in 0..10 { booth.fill(edit block) }
+}
+
+test "the moments hold the very sound that a cello makes, once each" {
+  var booth = Booth(), plain = Cello(), sound = List<F32>()
+  for _ in 0..5 {
+    draw(edit booth, open_d)
+    sound.extend(booth.collect()?.sound else [])
+    expect booth.collect() is none
+  }
+
+  expect sound == sustain(edit plain, bowing(open_d, good_stroke), 50)
+}
+
+test "a new note doesn't inherit the last one's verdict" {
+  var booth = Booth()
+  for _ in 0..5 { draw(edit booth, open_d) }
+  expect booth.collect()?.tone == :clean
+  e = Note { string: :d, stop: 2 }
+  draw(edit booth, e)
+  heard = booth.collect()
+  expect heard?.bowing == Bowing { note: e, direction: :down } and heard?.tone is none
+}
+
+test "the teacher's playing makes no moment" {
+  var booth = Booth()
+  draw(edit booth, open_d, performer: :teacher)
+  expect booth.collect() is none
+}
+
+test "sound that nobody collects doesn't pile up, and gets no verdict" {
+  var booth = Booth(), block = List.filled(480, F32(0.0))
+  draw(edit booth, open_d)
+  for _ in 0..200 { booth.fill(edit block) }
+  heard = booth.collect()
+  expect heard?.length() == 24_000 and heard?.tone is none
+}
