@@ -1,6 +1,10 @@
 import ./bow { Bow }
-import ./moment { Direction }
+import ./hand { Finger, Hand }
+import ./moment { Direction, Moment, Pose }
+import ./notes { Note, Stop }
 import ./slips { Stretch }
+import ./takes { Recorder }
+import ./tone { Tone }
 
 // Has the string slip and then stick for each pair of times in turn.
 pub fn play(edit stretch: Stretch, pattern: [(Int, Int)], times: Int = 1) {
@@ -27,4 +31,31 @@ pub fn moving_bow(direction: Direction) -> Bow {
   held.pull(if direction == :down { 20_000 } else { -20_000 })
   held.advance(20_000)
   held
+}
+
+fn moment_of(held: Bow, stop: Stop, stretch: Stretch, milliseconds: Int) -> Moment {
+  var fingers = Hand()
+  fingers.press(Finger { note: Note { string: :d, stop }, holder: :keyboard })
+  pose = Pose { hand: fingers, bow: held, has_vibrato: false }
+  Moment(pose, stretch, List.filled(48 * milliseconds, F32(0.0)))
+}
+
+// These are in the order of the tones.
+const stretches: List<Stretch> =
+  [repeating([(40, 360)]), repeating([(40, 160)]), repeating([(40, 900)])]
+
+// A stroke on the D string, whose slips give this verdict.
+pub fn played(verdict: Tone?, milliseconds: Int, stop: Stop = 0, direction: Direction = :down) -> Moment {
+  stretch = if verdict is some(heard) { stretches[Int(heard)] } else { Stretch(400) }
+  moment_of(moving_bow(direction), stop, stretch, milliseconds)
+}
+
+pub fn rest(milliseconds: Int, held: Bow = Bow()) -> Moment {
+  moment_of(held, 0, Stretch(400), milliseconds)
+}
+
+pub fn recording(moments: [Moment]) -> Recorder {
+  var recorder = Recorder()
+  for latest in moments { recorder.add(latest) }
+  recorder
 }

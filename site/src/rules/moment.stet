@@ -47,3 +47,18 @@ fn bowing_of(pose: Pose) -> Bowing? {
 pub fn Moment.length(self) -> Int { @sound.size }
 
 pub fn length_of(moments: [Moment]) -> Int { moments.sum(moment => moment.length()) }
+
+pub fn Moment.drop_start(edit self, samples: Int) {
+  require 0 <= samples < @length()
+
+  @sound.remove_range(0, samples)
+}
+
+// The hands, the slips and the verdict are the same, though some of the sound may be gone.
+pub spec fn Moment.is_part_of(self, whole: Moment) -> Bool {
+  @pose == whole.pose
+    and @stretch == whole.stretch
+    and @bowing == whole.bowing
+    and @tone == whole.tone
+    and @sound.size <= whole.sound.size
+}
