@@ -5,6 +5,7 @@
 :root {
   --font-size: 0.9rem;
   --spacing: 0.25rem;
+  --gutter: 0.5rem;
   --font-heading: "Iowan Old Style", "Palatino Linotype", Palatino, Georgia, serif;
   --ivory: #f6ecda;
   --faint: #b3a594;
@@ -28,10 +29,10 @@ h1, h2 { font-family: var(--font-heading); }
 .studio {
   display: grid;
   grid-template-columns: minmax(0, 1fr) 25rem;
-  gap: 0.75rem;
-  max-width: 80rem;
+  gap: var(--gutter);
+  max-width: 78.5rem;
   margin-inline: auto;
-  padding: 0.75rem 1rem;
+  padding: var(--gutter) 1rem;
   color: var(--ivory);
 }
 
@@ -39,12 +40,12 @@ h1, h2 { font-family: var(--font-heading); }
 .masthead h1 { font-size: 1.6rem; font-weight: 500; white-space: nowrap; }
 .masthead p { flex: 1; color: var(--faint); }
 
-.instrument, .findings { display: flex; flex-direction: column; gap: 0.75rem; }
+.instrument, .findings { display: flex; flex-direction: column; gap: var(--gutter); }
 
 .panel, .bowing { border: 1px solid var(--line); border-radius: 12px; background: var(--panel); }
 .bowing { overflow: hidden; }
 
-.panel { display: grid; grid-template-columns: minmax(0, 1fr); gap: 0.5rem; padding: 0.75rem 1rem; }
+.panel { display: grid; grid-template-columns: minmax(0, 1fr); gap: var(--gutter); padding: 0.55rem 1rem; }
 .panel > header { display: flex; align-items: baseline; justify-content: space-between; gap: 0.75rem; }
 .panel h2 { font-size: 1.1rem; font-weight: 500; }
 .panel p { color: var(--faint); font-size: 0.875rem; }
@@ -54,7 +55,7 @@ kbd { margin-inline: 1px; padding: 0 0.3em; font: inherit; font-size: 0.75rem; }
 
 /* The whole page is scaled to the window, since nobody can scroll with both hands on a cello. */
 @media (width >= 62rem) {
-  :root { font-size: clamp(0.78rem, min(100dvh / 51, 100vw / 80), 1.5rem); }
+  :root { font-size: clamp(0.75rem, min(100dvh / 54, 100vw / 80), 1.5rem); }
 }
 
 @media (width < 62rem) {
@@ -67,6 +68,7 @@ kbd { margin-inline: 1px; padding: 0 0.3em; font: inherit; font-size: 0.75rem; }
 }
 
 @media (width < 46rem) {
+  :root { --gutter: 0.25rem; }
   .studio { padding-inline: 0.5rem; }
   .masthead { gap: 0; }
   .masthead h1 { flex: 1; }

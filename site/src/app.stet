@@ -14,6 +14,7 @@ import ./views/gauges { Gauges }
 import ./views/help { Help }
 import ./views/lesson { LessonBar }
 import ./views/map { ToneCharts }
+import ./views/review { Review }
 import ./views/slow_motion { SlowMotion }
 import ./views/stage { Stage }
 import ./views/verdict { Verdict }
@@ -66,6 +67,7 @@ view Page() {
       <SlowMotion/>
       <ToneCharts/>
     </div>
+    <Review/>
     <dialog.ConfirmDialog/>
   </main>
 }

@@ -1,6 +1,6 @@
-import test_tabs { css, open_tab }
+import test_tabs { css, open_tab, wait }
 
-import ./helpers { stage, text_of }
+import ./helpers { open_with_whole_bow, stage, stroke, text_of }
 
 with test_tabs
 
@@ -29,6 +29,36 @@ test "the longest tune fits a phone, a tablet and a laptop, where nothing needs 
     expect not tab.overflows_horizontally(css("html, .panel, .gauges"))
     expect width < 1000 or tab.bounding_box(css(".studio")).height <= F64(height)
   }
+}
+
+test "a take neither moves the cello nor makes a laptop scroll" {
+  set_time_limit(2m)
+  tab = open_with_whole_bow()
+  tab.resize(1366, 768)
+  before = tab.bounding_box(stage())
+  tab.type("Pressure", "15")
+  stroke(tab, "right", 1s)
+  expect tab.is_visible(css(".summary")) and tab.bounding_box(stage()) == before
+  expect tab.bounding_box(css(".studio")).height <= 768.0
+  expect not tab.overflows_horizontally(css("html, .panel"))
+}
+
+test "a phone shows the verdict and its advice with the cello and the fingerboard" {
+  set_time_limit(2m)
+  tab = open_with_whole_bow()
+  tab.resize(390, 844)
+  tab.click("Ode to Joy")
+  tab.type("Pressure", "15")
+  tab.key_down("right")
+  for advice in ["Press more.", "Turn back."] {
+    wait(1500ms)
+    expect text_of(tab, ".advice strong") == advice
+    for box in tab.bounding_boxes(css(".masthead, .stage, .board, .verdict")) {
+      expect box.y >= 0.0 and box.y + box.height <= 844.0
+    }
+  }
+
+  expect not tab.overflows_horizontally(css("html, .panel"))
 }
 
 test "random use breaks nothing" {

@@ -1,4 +1,4 @@
-import test_tabs { BrowserTab, css, wait }
+import test_tabs { BrowserTab, css, open_tab, wait }
 
 pub fn stage() -> Text { css(".stage") }
 
@@ -29,4 +29,27 @@ pub fn stroke(tab: BrowserTab, arrow: Str, time: Duration) {
   wait(time)
   tab.key_up(arrow)
   wait(50ms)
+}
+
+// Each frame is 50 ms here, so the times in a take come out round.
+pub fn open_with_whole_bow() -> BrowserTab {
+  tab = open_tab("/")
+  tab.set_frame_rate(20)
+  tab.point_at(stage(), 20.0, 181.0)
+  wait(100ms)
+  tab
+}
+
+// A second of clean D3, one of whistling A3 and two of crunching G2, with a second between each.
+pub fn play_three_tones() -> BrowserTab {
+  tab = open_with_whole_bow()
+  stroke(tab, "right", 1s)
+  for (pressure, key, arrow, time) in [("15", "1", "left", 1s), ("95", "a", "right", 2s)] {
+    wait(950ms)
+    tab.type("Pressure", pressure)
+    tab.press(key)
+    stroke(tab, arrow, time)
+  }
+
+  tab
 }

@@ -113,7 +113,11 @@ pub fn advise(stretch: Stretch) -> Advice? {
       })
   }
 
-  match try judge(stretch) {
+  advice_for(try judge(stretch))
+}
+
+pub fn advice_for(tone: Tone) -> Advice? {
+  match tone {
     :clean => none
     :whistle => :press_more
     :crunch => :press_less

@@ -3,6 +3,7 @@
 import browser
 import sound
 
+import ../physics/booth { Booth }
 import ../physics/cello { Cello }
 import ../rules/bow { FrameTime, longest_frame }
 import ../rules/slips { sample_rate }
@@ -10,6 +11,7 @@ import ../rules/tone { Tone, advise, judge }
 import ./player
 import ./practice
 import ./projector
+import ./recording
 import ./speaker
 import ./survey
 
@@ -28,7 +30,7 @@ var silence = longest_silence
 live is_stalled = oldest_report < @silence < longest_silence
 
 task run_frames {
-  var silent_cello: Cello? = none
+  var silent_booth: Booth? = none
   var last_frame = await Window.next_frame()
   loop {
     now = await Window.next_frame()
@@ -41,10 +43,10 @@ task run_frames {
 
     player.advance(elapsed)
     @silence += elapsed
-    silent_cello = if @silence < longest_silence {
+    silent_booth = if @silence < longest_silence {
       none
     } else {
-      play_silently(silent_cello.take() else Cello(), elapsed)
+      play_silently(silent_booth.take() else Booth(), elapsed)
     }
 
     projector.advance(@report, elapsed)
@@ -65,19 +67,20 @@ fn give_credit(elapsed: FrameTime) {
   practice.observe(own_tone().map(heard => @report.playing(heard, player.bow.distance)), elapsed)
 }
 
-fn play_silently(take cello: Cello, elapsed: FrameTime) -> Cello {
+fn play_silently(take booth: Booth, elapsed: FrameTime) -> Booth {
   var block = List.filled(elapsed * sample_rate / 1_000_000, F32(0.0))
-  cello.play(player.gesture())
-  cello.fill(edit block)
-  @report = cello.report()
-  cello
+  booth.play(player.gesture(), player.bow)
+  booth.fill(edit block)
+  @report = booth.cello.report()
+  if booth.collect() is some(moment) { recording.observe(moment) }
+  booth
 }
 
 task play_aloud {
   run while speaker.context is not none
 
   context = speaker.context else return
-  var (bridge, audible) = await sound.keep(context, () => Cello(), Cello.fill) else {
+  var (bridge, audible) = await sound.keep(context, () => Booth(), Booth.fill) else {
     @has_no_audio_thread = true
     return
   }
@@ -86,14 +89,18 @@ task play_aloud {
   var samples_before = 0
   loop {
     _ = await Window.next_frame()
-    gesture = player.gesture()
-    heard = await audible.run((edit it) => {
-      it.play(gesture)
-      it.report()
+    (gesture, held) = (player.gesture(), player.bow)
+    (played, heard) = await audible.run((edit it) => {
+      finished = it.collect()
+      it.play(gesture, held)
+      (finished, it.cello.report())
     })
 
     if heard.samples_played == samples_before { continue }
     samples_before = heard.samples_played
+
+    // If the silent cello has been standing in, this time is already in the take.
+    if played is some(moment) and @silence < longest_silence { recording.observe(moment) }
     @silence = 0
     @report = heard
   }

@@ -2,8 +2,10 @@
 import ../rules/demonstration { moves_for, starting_place }
 import ./player
 import ./practice
+import ./recording
 
 pub fn show() {
+  recording.end()
   player.let_go()
   player.carry_bow_to(starting_place(moves_for(practice.lesson)))
   player.take_bow(:teacher)

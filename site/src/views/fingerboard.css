@@ -19,7 +19,7 @@ label { font-size: 0.8125rem; }
 [data-string="g"] { --gauge: 3px; }
 [data-string="c"] { --gauge: 4px; }
 
-.key { display: grid; place-content: center; height: 2.15rem; min-height: 0; padding: 0; border-radius: 0; background: none; cursor: pointer; }
+.key { display: grid; place-content: center; height: 2rem; min-height: 0; padding: 0; border-radius: 0; background: none; cursor: pointer; }
 .key:first-child { border-right: 5px solid #8a7a66; } /* This is the nut. */
 .key span {
   display: flex;

@@ -2,7 +2,7 @@
   display: grid;
   grid-template-columns: 1.4fr 1.1fr 1.1fr 0.9fr;
   gap: 0.5rem 1.5rem;
-  padding: 0.6rem 1rem;
+  padding: 0.5rem 1rem;
 }
 .gauge {
   display: grid;
@@ -28,5 +28,5 @@
   .gauge kbd, .gauge small { display: none; }
 }
 @media (width < 46rem) {
-  .gauges { grid-template-columns: 1fr 1fr; }
+  .gauges { grid-template-columns: 1fr 1fr; row-gap: 0.1rem; padding-block: 0.3rem; }
 }

@@ -14,3 +14,10 @@
 .vibration { fill: var(--well); }
 .slip { fill: var(--tone); }
 text { fill: var(--faint); stroke: var(--well); stroke-width: 8; paint-order: stroke; font-size: 12px; text-anchor: middle; }
+
+/* A phone has to show this along with the cello and the fingerboard. */
+@media (width < 37rem) {
+  .panel.verdict { padding-block: 0.35rem; }
+  .verdict .headline, .rate strong { font-size: 1.4rem; line-height: 1.1; }
+  .rate span { width: auto; }
+}

@@ -1,0 +1,13 @@
+.panel.review { grid-column: 1 / -1; grid-template: 1.9rem 2.9rem / minmax(0, 1fr) 23rem; gap: 0.25rem 1.5rem; }
+.panel.review > header { align-items: center; justify-content: start; }
+h2, .duration { white-space: nowrap; }
+.duration { font-variant-numeric: tabular-nums; }
+.review .summary { flex: 1; color: var(--tone); line-height: 1.15; }
+.summary strong { color: var(--ivory); }
+.promise { display: grid; grid-column: 1; place-content: center; padding-inline: 0.5rem; border-radius: 6px; background: var(--well); text-align: center; }
+
+@media (width < 62rem) {
+  .panel.review { grid-template: auto 3.2rem / minmax(0, 1fr); gap: 0.5rem; }
+  .panel.review > header { flex-wrap: wrap; row-gap: 0.25rem; }
+  .review .summary { flex-basis: 100%; order: 1; }
+}
