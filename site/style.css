@@ -73,4 +73,9 @@ kbd { margin-inline: 1px; padding: 0 0.3em; font: inherit; font-size: 0.75rem; }
   .masthead { gap: 0; }
   .masthead h1 { flex: 1; }
   .masthead p { display: none; }
+
+  /* The take comes between the verdict and the map, which it points at. */
+  .findings { display: contents; }
+  .findings > .map { order: 1; }
+  .findings > .slow-motion { order: 2; }
 }

@@ -5,8 +5,10 @@ h2, .duration { white-space: nowrap; }
 .review .summary { flex: 1; color: var(--tone); line-height: 1.15; }
 .summary strong { color: var(--ivory); }
 .promise { display: grid; grid-column: 1; place-content: center; padding-inline: 0.5rem; border-radius: 6px; background: var(--well); text-align: center; }
+.closer { display: grid; grid-area: 1 / 2 / span 2; align-content: center; gap: 0.15rem; }
 
 @media (width < 62rem) {
+  .closer { grid-area: auto; }
   .panel.review { grid-template: auto 3.2rem / minmax(0, 1fr); gap: 0.5rem; }
   .panel.review > header { flex-wrap: wrap; row-gap: 0.25rem; }
   .review .summary { flex-basis: 100%; order: 1; }

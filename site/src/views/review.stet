@@ -3,6 +3,7 @@ import ../rules/slips { sample_rate }
 import ../rules/summary { Fault }
 import ../rules/tone { Advice, advice_for }
 import ../state/recording
+import ./strip { Legend, Strip }
 
 table words_for(advice: Advice?) -> Str {
   some(:press_more) => "press more"
@@ -21,11 +22,14 @@ pub view Review() {
         <Summary/>
       }
     </header>
-    if not recording.has_take {
+    if recording.has_take {
+      <Strip/>
+    } else {
       <p class="promise">
         "What you play will appear here, note by note, to look at and hear again."
       </p>
     }
+    <div class="closer"><Legend/></div>
   </section>
 }
 

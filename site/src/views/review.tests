@@ -34,6 +34,7 @@ test "three strokes are one take, which is replaced after a longer wait" {
   tab.type("Pressure", "60")
   tab.press("q")
   stroke(tab, "left", 1s)
+  expect text_of(tab, ".bowed-note") == "D3 ← up-bow"
   expect text_of(tab, ".duration, .summary")
     == "1.0 s|1 of 1 note sang. There’s nothing to correct."
 }

@@ -1,0 +1,64 @@
+// The take from left to right, with each note's name over its verdicts.
+import ../rules/moment { Bowing }
+import ../rules/runs { notes_of, run_outs_of, runs_of }
+import ../rules/slips { sample_rate }
+import ../state/recording
+
+// A take grows across the strip for this long, and is then squeezed to fit.
+const least_span = 6 * sample_rate
+
+live span = max(least_span, recording.length)
+
+fn percent_of(time: Int) -> F64 { (100.0 * F64(time) / F64(@span)).round_to(2) }
+
+pub view Strip() {
+  live notes = notes_of(recording.recorder.kept.moments)
+  live bands = runs_of(recording.recorder.kept.moments, it => (it.bowing, it.tone))
+  live run_outs = run_outs_of(recording.recorder.kept)
+
+  <div class="strip">
+    for i, band in @bands key i {
+      if band.value is (some(_), tone) {
+        <div
+          class="band"
+          data-tone={tone?.name else "none"}
+          style.left="{percent_of(band.start)}%"
+          style.width="{percent_of(band.length)}%"
+        ></div>
+      }
+    }
+    for i, note in @notes key i {
+      if note.value is some(bowing) {
+        <div
+          class="bowed-note"
+          style.left="{percent_of(note.start)}%"
+          style.width="{percent_of(note.length)}%"
+        >
+          <Label bowing={bowing}/>
+        </div>
+      }
+    }
+    for i, time in @run_outs key i {
+      <div class="run-out" title="The bow ran out" style.left="{percent_of(time)}%"></div>
+    }
+  </div>
+}
+
+// The style sheet shows as much of this as there's room for.
+view Label(bowing: Bowing) {
+  <b>{bowing.note.name()}</b>
+  <span class="way">
+    if bowing.direction == :down { "→" } else { "←" }
+  </span>
+  <small>"{bowing.direction.name}-bow"</small>
+}
+
+pub view Legend() {
+  <ul class="swatches">
+    <li><i class="swatch" data-tone="clean"></i>"clean"</li>
+    <li><i class="swatch" data-tone="whistle"></i>"whistle"</li>
+    <li><i class="swatch" data-tone="crunch"></i>"crunch"</li>
+    <li><i class="swatch" data-tone="none"></i>"none"</li>
+    <li><i class="swatch flag"></i>"bow ran out"</li>
+  </ul>
+}

@@ -1,0 +1,77 @@
+import test_tabs { BrowserTab, css, wait }
+
+import ../helpers { open_with_whole_bow, play_three_tones, stroke, text_of }
+
+with test_tabs
+
+// When each of these begins and ends, on a strip that spans six seconds.
+fn times_of(tab: BrowserTab, selector: Str) -> Text {
+  strip = tab.bounding_box(css(".strip"))
+  times = tab.bounding_boxes(css(selector)).map(box => {
+    (from, to) = (box.x - strip.x, box.x + box.width - strip.x)
+    "{(6.0 * from / strip.width).to_fixed(2)}-{(6.0 * to / strip.width).to_fixed(2)}"
+  })
+
+  times.join(" ")
+}
+
+test "a note has no verdict at first, and is drawn as it's played" {
+  set_time_limit(2m)
+  tab = open_with_whole_bow()
+  tab.key_down("right")
+  for clean in ["0.15-1.00", "0.15-2.00"] {
+    wait(1s)
+    expect text_of(tab, ".bowed-note") == "D3 → down-bow"
+    expect times_of(tab, ".band[data-tone=none]") == "0.00-0.15"
+    expect times_of(tab, ".band:not([data-tone=none])") == clean
+    expect times_of(tab, ".band[data-tone=clean]") == clean
+  }
+}
+
+test "each verdict lies under the note that earned it" {
+  set_time_limit(3m)
+  tab = play_three_tones()
+  expect text_of(tab, ".bowed-note") == "D3 → down-bow|A3 ← up-bow|G2 → down-bow"
+  expect times_of(tab, ".bowed-note") == "0.00-1.00 2.00-3.00 4.00-6.00"
+  expect times_of(tab, ".band[data-tone=clean]") == "0.15-1.00"
+  expect times_of(tab, ".band[data-tone=whistle]") == "2.10-3.00"
+  expect times_of(tab, ".band[data-tone=crunch]") == "4.10-6.00"
+  expect tab.count(css(".run-out")) == 0
+
+  // A phone has no room for the words.
+  tab.resize(390, 844)
+  expect text_of(tab, ".bowed-note") == "D3 →|A3 ←|G2 → down-bow"
+}
+
+test "a finger behind the highest begins no note, and the bow runs out at the end of the last" {
+  set_time_limit(2m)
+  tab = open_with_whole_bow()
+  for (key, time) in [("right", 700ms), ("t", 500ms), ("e", 400ms)] {
+    tab.key_down(key)
+    wait(time)
+  }
+
+  tab.key_up("t")
+  wait(1400ms)
+  expect text_of(tab, ".bowed-note") == "D3 →|F♯3 → down-bow|E3 → down-bow"
+  expect times_of(tab, ".bowed-note") == "0.00-0.70 0.70-1.60 1.60-2.55"
+  expect times_of(tab, ".run-out").cut('-').1 == "2.55"
+  expect text_of(tab, ".summary") == "3 of 3 notes sang. There’s nothing to correct."
+}
+
+test "forty seconds of bowing leave the last thirty" {
+  set_time_limit(5m)
+  tab = open_with_whole_bow()
+  tab.set_frame_rate(10)
+  tab.key_down("t")
+  for turn in 0..20 {
+    if turn == 4 { tab.key_up("t") }
+    arrow = if turn % 2 == 0 { "right" } else { "left" }
+    tab.key_down(arrow)
+    wait(2s)
+    tab.key_up(arrow)
+  }
+
+  expect text_of(tab, ".duration, .summary strong") == "30.0 s|15 of 15 notes sang."
+  expect tab.texts(css(".bowed-note b")) == List.filled(15, "D3")
+}
