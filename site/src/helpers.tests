@@ -40,6 +40,14 @@ pub fn open_with_whole_bow() -> BrowserTab {
   tab
 }
 
+// Clicks a time on a strip that spans six seconds.
+pub fn pick(tab: BrowserTab, seconds: F64) {
+  strip = css(".strip")
+  tab.point_at(strip, tab.bounding_box(strip).width * seconds / 6.0, 20.0)
+  tab.pointer_down()
+  tab.pointer_up()
+}
+
 // A second of clean D3, one of whistling A3 and two of crunching G2, with a second between each.
 pub fn play_three_tones() -> BrowserTab {
   tab = open_with_whole_bow()

@@ -41,11 +41,19 @@ fn moment_of(held: Bow, stop: Stop, stretch: Stretch, milliseconds: Int) -> Mome
 }
 
 // These are in the order of the tones.
-const stretches: List<Stretch> =
-  [repeating([(40, 360)]), repeating([(40, 160)]), repeating([(40, 900)])]
+const stretches: List<Stretch> = [
+  repeating([(40, 360)]),
+  repeating([(40, 160)]),
+  repeating([(40, 900)]),
+]
 
 // A stroke on the D string, whose slips give this verdict.
-pub fn played(verdict: Tone?, milliseconds: Int, stop: Stop = 0, direction: Direction = :down) -> Moment {
+pub fn played(
+  verdict: Tone?,
+  milliseconds: Int,
+  stop: Stop = 0,
+  direction: Direction = :down,
+) -> Moment {
   stretch = if verdict is some(heard) { stretches[Int(heard)] } else { Stretch(400) }
   moment_of(moving_bow(direction), stop, stretch, milliseconds)
 }

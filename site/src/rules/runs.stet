@@ -5,6 +5,8 @@ import ./takes { Take }
 // The moments from `first` up to `end` all have this value. The other two are times.
 pub data Run<T> { value: T, first: Int, end: Int, start: Int, length: Int }
 
+pub fn Run.middle(self) -> Int { @start + @length / 2 }
+
 pub fn runs_of<T: Equal + Copy + Owned>(
   moments: [Moment],
   value_of: fn(Moment) -> T,

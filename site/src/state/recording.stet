@@ -1,5 +1,6 @@
 // Keeps what the player has just played, until the page is reloaded.
 import ../rules/moment { Moment }
+import ../rules/picking { Step, index_at, step_from }
 import ../rules/summary { summarize, tallies_of }
 import ../rules/takes { Recorder, closing_seconds }
 import ./player
@@ -9,10 +10,27 @@ pub live length = @recorder.kept.length()
 pub live has_take = @length > 0
 pub live findings = summarize(tallies_of(@recorder.kept.moments))
 
+// The time that's being looked at.
+pub var picked_time: Size? = none
+pub live picked = moment_at(@picked_time)
+
+pub fn moment_at(time: Size?) -> Moment? {
+  @recorder.kept.moments[try index_at(@recorder.kept.moments, try time)]
+}
+
+// A pointer can go past either end of the take.
+pub fn pick(time: Int) { @picked_time = time.clamp(0, @length - 1) }
+
+pub fn move_pick(step: Step) {
+  @picked_time = step_from(@recorder.kept.moments, @picked_time else 0, step)
+}
+
+pub fn drop_pick() { @picked_time = none }
+
 pub fn observe(take heard: Moment) {
   // The last of the player's sound can arrive after the take has ended, and mustn't begin another.
   if player.is_watching { return }
-  @recorder.add(heard)
+  if @recorder.add(heard) { drop_pick() }
 }
 
 pub fn end() { @recorder.end() }

@@ -1,9 +1,13 @@
 // The three things that make the tone, and how much bow there is to make it with.
-import ../rules/bow { farthest, heaviest, lightest, nearest }
+import ../rules/bow { Bow, farthest, heaviest, lightest, nearest }
 import ../state/player
 
+pub fn centimeters_a_second(held: Bow) -> Int { (held.velocity.abs() + 5) / 10 }
+
+pub fn distance_of(held: Bow) -> Text { "{(F64(held.distance) / 10.0).to_fixed(1)} cm" }
+
 pub view Gauges() {
-  live speed = (player.bow.velocity.abs() + 5) / 10
+  live speed = centimeters_a_second(player.bow)
   live hair = (player.bow.hair_left() + 5_000) / 10_000
 
   <div class="gauges">
@@ -21,7 +25,7 @@ pub view Gauges() {
     </div>
     <div class="gauge distance">
       <span>"From the bridge"</span>
-      <b>"{(F64(player.bow.distance) / 10.0).to_fixed(1)} cm"</b>
+      <b>{distance_of(player.bow)}</b>
       <input
         type="range"
         aria-label="Distance from the bridge"

@@ -6,6 +6,7 @@ text { fill: var(--faint); font-size: 11px; text-anchor: middle; }
 .ground { fill: var(--well); }
 .grid { stroke: #261d17; }
 .cursor { fill: none; stroke: #fff; stroke-width: 1.5; }
+.sight { fill: none; stroke: #fff; stroke-width: 2; filter: drop-shadow(0 0 1px #000); }
 
 .mark { fill: none; stroke: var(--tone); stroke-width: 1.4; stroke-linecap: round; }
 .mark rect { fill: var(--tone); stroke: none; animation: kindle 600ms; }

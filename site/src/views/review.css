@@ -6,6 +6,12 @@ h2, .duration { white-space: nowrap; }
 .summary strong { color: var(--ivory); }
 .promise { display: grid; grid-column: 1; place-content: center; padding-inline: 0.5rem; border-radius: 6px; background: var(--well); text-align: center; }
 .closer { display: grid; grid-area: 1 / 2 / span 2; align-content: center; gap: 0.15rem; }
+.picked { display: grid; grid-template-columns: minmax(0, 1fr) auto; align-items: center; }
+.picked p { color: var(--ivory); line-height: 1.3; }
+.picked strong { color: var(--tone); }
+.picked button { grid-area: 1 / 2 / span 2; }
+.review:not(:has(:global(.strip:focus))) .strip-keys { display: none; }
+.review { outline: none; }
 
 @media (width < 62rem) {
   .closer { grid-area: auto; }

@@ -1,20 +1,32 @@
 // The take, and what it says about the playing.
+import icons { Icon }
+
+import ../rules/moment { Moment }
 import ../rules/slips { sample_rate }
 import ../rules/summary { Fault }
 import ../rules/tone { Advice, advice_for }
 import ../state/recording
+import ./gauges { centimeters_a_second, distance_of }
 import ./strip { Legend, Strip }
+import ./verdict
 
 table words_for(advice: Advice?) -> Str {
   some(:press_more) => "press more"
   some(:press_less) => "press less"
-  none              => "no advice"
+  none              => "it sang"
 }
 
-pub fn seconds_of(samples: Int) -> Text { "{(F64(samples) / F64(sample_rate)).to_fixed(1)} s" }
+fn seconds_of(samples: Int) -> Text { "{(F64(samples) / F64(sample_rate)).to_fixed(1)} s" }
+
+fn drop_pick() {
+  recording.drop_pick()
+  Window.focus("take")
+}
 
 pub view Review() {
-  <section class="panel review" aria-label="Your take">
+  live reading = recording.picked.map(it => "{note_of(it)}. {verdict_of(it)}. {bow_of(it)}")
+
+  <section id="take" class="panel review" aria-label="Your take" tabindex="-1">
     <header>
       <h2>"Your take"</h2>
       if recording.has_take {
@@ -23,13 +35,13 @@ pub view Review() {
       }
     </header>
     if recording.has_take {
-      <Strip/>
+      <Strip reading={@reading else "Nothing picked"} on.leave={drop_pick()}/>
     } else {
       <p class="promise">
         "What you play will appear here, note by note, to look at and hear again."
       </p>
     }
-    <div class="closer"><Legend/></div>
+    <div class="closer"><Picked/><Legend/></div>
   </section>
 }
 
@@ -44,5 +56,38 @@ view Summary() {
   <p class="summary" data-tone={@findings.fault?.tone.name}>
     <strong>"{@findings.sung} of {@findings.counted.with_noun("note", "notes")} sang."</strong>
     " {@findings.fault.map(fault => correction_for(fault)) else "There’s nothing to correct."}"
+  </p>
+}
+
+fn note_of(picked: Moment) -> Text {
+  name = picked.bowing.map(it => "{it.note.name()} {it.direction.name}-bow") else "A rest"
+  "{name} at {seconds_of(recording.picked_time else 0)}"
+}
+
+fn verdict_of(picked: Moment) -> Text {
+  tone = picked.tone else return "No verdict"
+  "{verdict.name_of(tone)}: {words_for(advice_for(tone))}"
+}
+
+fn bow_of(picked: Moment) -> Text {
+  held = picked.pose.bow
+  "{centimeters_a_second(held)} cm/s, {held.pressure}% pressure, {distance_of(held)} from the bridge"
+}
+
+view Picked() {
+  if recording.picked is some(picked) {
+    <div class="picked" data-tone={picked.tone?.name}>
+      <p>"{note_of(picked)}. " <strong>{verdict_of(picked)}</strong></p>
+      <p>{bow_of(picked)}</p>
+      <button class="ghost icon small" aria-label="Drop the pick" on.click={drop_pick()}>
+        <Icon name={icons.x}/>
+      </button>
+    </div>
+  } else if recording.has_take {
+    <p>"Pick a moment on the strip to look closer."</p>
+  }
+  <p class="strip-keys">
+    <kbd>"←"</kbd><kbd>"→"</kbd>" step, " <kbd>"↓"</kbd><kbd>"↑"</kbd>" by note, "
+    <kbd>"Esc"</kbd>" back to the bow"
   </p>
 }

@@ -1,6 +1,6 @@
-import test_tabs { css, open_tab, wait }
+import test_tabs { css, wait }
 
-import ../helpers { open_with_whole_bow, play_three_tones, stroke, text_of }
+import ../helpers { open_with_whole_bow, pick, play_three_tones, stroke, text_of }
 
 with test_tabs
 
@@ -54,4 +54,59 @@ test "the teacher ends a take at once, and so do three seconds in another tab" {
 
   stroke(tab, if is_taught { "right" } else { "left" }, 1s)
   expect text_of(tab, ".summary strong") == "1 of 1 note sang."
+}
+
+const whistling_a =
+  "A3 up-bow at 2.5 s. Whistle: press more|25 cm/s, 15% pressure, 6.0 cm from the bridge"
+
+test "a click, a touch or the keys pick a moment, and change no setting and no mark" {
+  set_time_limit(3m)
+  tab = play_three_tones()
+  (strip, settings) = (css(".strip"), ".gauge b, .note, .headline, .summary")
+  before = (text_of(tab, settings), tab.stored(:local, "map"))
+  expect text_of(tab, ".pressure b") == "95%" and before.1 is not none
+  for way in ["click", "keys", "touch"] {
+    match way {
+      "click" => pick(tab, 2.5)
+      "keys" => for key in ["up", "up", "right", "right", "left", "left"] {
+        tab.press_in(strip, key)
+      }
+      else => {
+        tab.finger_down(strip, tab.bounding_box(strip).width * 2.5 / 6.0, 20.0)
+        tab.finger_up()
+      }
+    }
+
+    wait(100ms)
+    expect text_of(tab, ".picked p") == whistling_a
+    expect tab.count(css(".sight")) == 1
+    expect tab.attribute(css("[data-pace=medium] .sight"), "transform") == "translate(42 128)"
+    expect (text_of(tab, settings), tab.stored(:local, "map")) == before
+    tab.click("Drop the pick")
+    expect tab.count(css(".picked, .sight")) == 0
+  }
+
+  pick(tab, 1.5)
+  expect text_of(tab, ".picked p")
+    == "A rest at 1.5 s. No verdict|0 cm/s, 60% pressure, 6.0 cm from the bridge"
+  expect tab.count(css(".sight")) == 0
+}
+
+test "the arrows bow unless the keyboard has gone to the strip, and more playing drops the pick" {
+  set_time_limit(2m)
+  tab = open_with_whole_bow()
+  stroke(tab, "right", 500ms)
+  pick(tab, 5.0)
+  expect text_of(tab, ".picked p:first-child") == "D3 down-bow at 0.5 s. Clean: it sang"
+  stroke(tab, "right", 450ms)
+  expect text_of(tab, ".duration, .picked") == "1.0 s"
+
+  tab.focus(css(".strip"))
+  stroke(tab, "right", 200ms)
+  expect text_of(tab, ".duration, .picked p:first-child")
+    == "1.0 s|D3 down-bow at 0.1 s. No verdict"
+  expect tab.is_visible(css(".strip-keys"))
+  tab.press("escape")
+  stroke(tab, "right", 200ms)
+  expect text_of(tab, ".duration, .picked, .strip-keys") == "1.5 s"
 }

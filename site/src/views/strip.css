@@ -1,4 +1,4 @@
-.strip { position: relative; grid-column: 1; border-radius: 4px; background: var(--well); user-select: none; }
+.strip { position: relative; grid-column: 1; border-radius: 4px; background: var(--well); cursor: pointer; touch-action: pan-y; user-select: none; }
 .strip > div { position: absolute; inset-block: 0; }
 
 /* Each verdict has its own pattern, like the map's marks, so that none needs its color. */
@@ -32,6 +32,8 @@
   clip-path: polygon(0 0, 100% 0, 100% 100%, 75% 100%, 75% 0.55rem);
 }
 .run-out { translate: -100%; }
+
+.strip > .picker { top: 1.1rem; width: 8px; border: 2px solid #fff; border-radius: 4px; outline: 1px solid #000; translate: -50%; }
 
 .swatches { display: flex; flex-wrap: wrap; gap: 0 0.6rem; margin: 0; padding: 0; color: var(--faint); font-size: 0.8125rem; list-style: none; }
 .swatches li { display: flex; align-items: center; gap: 0.25rem; margin: 0; }

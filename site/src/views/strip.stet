@@ -1,5 +1,6 @@
 // The take from left to right, with each note's name over its verdicts.
 import ../rules/moment { Bowing }
+import ../rules/picking { Step }
 import ../rules/runs { notes_of, run_outs_of, runs_of }
 import ../rules/slips { sample_rate }
 import ../state/recording
@@ -11,12 +12,56 @@ live span = max(least_span, recording.length)
 
 fn percent_of(time: Int) -> F64 { (100.0 * F64(time) / F64(@span)).round_to(2) }
 
-pub view Strip() {
+fn pick_under(event: PointerEvent) {
+  recording.pick((event.x / event.width * F64(@span)).to_int_clamped())
+}
+
+fn step_for(event: KeyEvent) -> Step? {
+  if event.ctrl or event.alt or event.meta { return none }
+  match event.key {
+    "ArrowLeft" => :back(event.shift)
+    "ArrowRight" => :ahead(event.shift)
+    "ArrowDown" | "PageDown" => :previous_note
+    "ArrowUp" | "PageUp" => :next_note
+    "Home" => :first
+    "End" => :last
+    else => none
+  }
+}
+
+fn press_key(event: KeyEvent) {
+  step = step_for(event) else return
+  recording.move_pick(step)
+  event.prevent_default()
+  event.stop_propagation()
+}
+
+// A press doesn't give this the focus, since that would take the arrow keys from the bow.
+pub view Strip(reading: Str, on.leave) {
+  var is_held = false
   live notes = notes_of(recording.recorder.kept.moments)
   live bands = runs_of(recording.recorder.kept.moments, it => (it.bowing, it.tone))
   live run_outs = run_outs_of(recording.recorder.kept)
 
-  <div class="strip">
+  <div
+    class="strip"
+    role="slider"
+    tabindex="0"
+    aria-label="Moment in your take"
+    aria-valuemin="0"
+    aria-valuemax={recording.length}
+    aria-valuenow={recording.picked_time else 0}
+    aria-valuetext={reading}
+    on.mousedown={event.prevent_default()}
+    on.pointerdown={
+      @is_held = event.button == 0
+      if @is_held { pick_under(event) }
+    }
+    on.pointermove={if @is_held { pick_under(event) }}
+    on.pointerup={@is_held = false}
+    on.pointercancel={@is_held = false}
+    on.keydown={if event.key == "Escape" { on.leave() } else { press_key(event) }}
+  >
     for i, band in @bands key i {
       if band.value is (some(_), tone) {
         <div
@@ -40,6 +85,9 @@ pub view Strip() {
     }
     for i, time in @run_outs key i {
       <div class="run-out" title="The bow ran out" style.left="{percent_of(time)}%"></div>
+    }
+    if recording.picked_time is some(time) {
+      <div class="picker" style.left="{percent_of(time)}%"></div>
     }
   </div>
 }

@@ -6,7 +6,7 @@ import ../state/player
 const vibrations_shown = 8
 const box_width = 44
 
-table name_of(tone: Tone) -> Str {
+pub table name_of(tone: Tone) -> Str {
   :clean   => "Clean"
   :whistle => "Whistle"
   :crunch  => "Crunch"
