@@ -22,6 +22,12 @@ pub fn index_at(moments: [Moment], time: Size) -> Int? {
   none
 }
 
+// When the note at this time began. For a rest, that's the next note.
+pub fn start_of_note(moments: [Moment], time: Size) -> Size? {
+  notes_of(moments)
+    .first_where(run => run.value is not none and time < run.start + run.length)?.start
+}
+
 // A fine step goes to the very next moment, so that the keyboard can reach every one.
 pub type Step =
   | back(is_fine: Bool)

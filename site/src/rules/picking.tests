@@ -23,3 +23,9 @@ test "the keys go by tenths of a second, by moments or to the middles of notes, 
   )
   expect step_from(moments, from, step) == to
 }
+
+test "playback starts with the picked note, or with the one after a rest" {
+  moments = [played(none, 10), played(:clean, 10), rest(10), played(:clean, 10)]
+  expect [0, 959, 960, 1_919].map(time => start_of_note(moments, time) else -1)
+    == [0, 0, 1_440, 1_440]
+}

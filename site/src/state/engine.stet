@@ -8,6 +8,7 @@ import ../physics/cello { Cello }
 import ../rules/bow { FrameTime, longest_frame }
 import ../rules/slips { sample_rate }
 import ../rules/tone { Tone, advise, judge }
+import ./playback
 import ./player
 import ./practice
 import ./projector
@@ -21,13 +22,17 @@ const oldest_report = 150_000
 const longest_silence = 400_000
 
 pub var report = Cello().report()
-pub live tone = if @is_stalled { none } else { judge(@report.stretch) }
-pub live advice = if @is_stalled { none } else { advise(@report.stretch) }
+
+// The slips that the page shows and judges, which in playback are the take's.
+pub live stretch = playback.heard?.stretch else @report.stretch
+pub live tone = if @is_stale { none } else { judge(@stretch) }
+pub live advice = if @is_stale { none } else { advise(@stretch) }
 pub live has_no_sound = @has_no_audio_thread or (speaker.has_woken and speaker.context is none)
 
 var has_no_audio_thread = false
 var silence = longest_silence
 live is_stalled = oldest_report < @silence < longest_silence
+live is_stale = @is_stalled and not playback.is_playing
 
 task run_frames {
   var silent_booth: Booth? = none
@@ -57,9 +62,13 @@ task run_frames {
 // The map and the lessons only count the player's own bowing, by the latest report.
 pub fn own_tone() -> Tone? {
   claim result
-    == (if player.is_watching or 150_000 < @silence < 400_000 { none } else { @report.own_tone() })
+    == (if player.is_watching or playback.is_playing or 150_000 < @silence < 400_000 {
+      none
+    } else {
+      @report.own_tone()
+    })
 
-  if player.is_watching or @is_stalled { none } else { @report.own_tone() }
+  if player.is_watching or playback.is_playing or @is_stalled { none } else { @report.own_tone() }
 }
 
 fn give_credit(elapsed: FrameTime) {

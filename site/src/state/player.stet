@@ -4,6 +4,7 @@ import ../rules/bow { Bow, FrameTime, farthest, heaviest, lightest, nearest }
 import ../rules/demonstration { Move }
 import ../rules/hand { Finger, Hand }
 import ../rules/notes { Note }
+import ./playback
 
 // An arrow key draws the bow at one of these, in millimeters a second.
 const usual_speed = 250
@@ -34,6 +35,7 @@ pub fn gesture() -> Gesture {
 }
 
 pub fn press(finger: Finger) {
+  playback.stop()
   stop_watching()
 
   // A finger left pinned on another string would pull the bow back there.
@@ -60,12 +62,16 @@ fn unpin() {
   if pinned_note() is some(note) { @hand.lift(Finger { note, holder: :pin }) }
 }
 
-pub fn set_vibrato(is_on: Bool) { @has_vibrato = is_on }
+// During playback the controls show the take's settings, so they leave the player's alone.
+pub fn set_vibrato(is_on: Bool) {
+  if not playback.is_playing { @has_vibrato = is_on }
+}
 
 pub fn take_bow(new_driver: Driver) {
   // The player inherits neither the teacher's fingers nor the bow's speed.
   claim if old @is_watching { @hand.fingers.is_empty() and @bow.velocity == 0 }
 
+  playback.stop()
   stop_watching()
   @holders.retain(holder => holder != new_driver)
   if new_driver is :pointer(_) { @holders.insert(0, new_driver) } else { @holders.push(new_driver) }
@@ -81,9 +87,13 @@ pub fn carry_bow_to(place: Int) { @bow.carry_to(place) }
 
 pub fn drag_bow(micrometers: Int) { @bow.drag(micrometers) }
 
-pub fn set_pressure(pressure: Int) { @bow.pressure = pressure.clamp(lightest, heaviest) }
+pub fn set_pressure(pressure: Int) {
+  if not playback.is_playing { @bow.pressure = pressure.clamp(lightest, heaviest) }
+}
 
-pub fn set_distance(distance: Int) { @bow.distance = distance.clamp(nearest, farthest) }
+pub fn set_distance(distance: Int) {
+  if not playback.is_playing { @bow.distance = distance.clamp(nearest, farthest) }
+}
 
 pub fn set_slow(is_slow: Bool) {
   @arrow_speed = if is_slow { slow_speed } else { usual_speed }
@@ -116,9 +126,14 @@ pub fn stop_watching() {
 
 // A pin stays, since it has no release that the page could miss.
 pub fn let_go() {
+  playback.stop()
+  lift_bow()
+  @hand.lift_unpinned()
+}
+
+pub fn lift_bow() {
   @holders.clear()
   @bow.lift()
-  @hand.lift_unpinned()
 }
 
 // A key or a button that's released in another window is never reported.

@@ -3,6 +3,7 @@ import ../rules/moment { Moment }
 import ../rules/picking { Step, index_at, step_from }
 import ../rules/summary { summarize, tallies_of }
 import ../rules/takes { Recorder, closing_seconds }
+import ./playback
 import ./player
 
 pub var recorder = Recorder()
@@ -29,7 +30,7 @@ pub fn drop_pick() { @picked_time = none }
 
 pub fn observe(take heard: Moment) {
   // The last of the player's sound can arrive after the take has ended, and mustn't begin another.
-  if player.is_watching { return }
+  if player.is_watching or playback.is_playing { return }
   if @recorder.add(heard) { drop_pick() }
 }
 

@@ -2,11 +2,12 @@
 import ../rules/hand { Finger }
 import ../rules/notes { CelloString, Note, highest_stop }
 import ../state/keyboard
+import ../state/playback
 import ../state/player
 import ../state/practice
 
 pub view Fingerboard() {
-  live note = player.hand.note()
+  live note = playback.pose.hand.note()
 
   <section class="panel" aria-label="Fingerboard">
     <header>
@@ -18,7 +19,8 @@ pub view Fingerboard() {
         <input
           type="checkbox"
           role="switch"
-          checked={player.has_vibrato}
+          checked={playback.pose.has_vibrato}
+          disabled={playback.is_playing}
           on.change={player.set_vibrato(checked)}
         />
         "Vibrato"
@@ -48,11 +50,11 @@ fn press(note: Note, event: PointerEvent) {
 view Key(note: Note) {
   <button
     class="plain key"
-    class.sounding={note == player.hand.note()}
+    class.sounding={note == playback.pose.hand.note()}
     class.wanted={note == practice.attempt.next_note()}
     tabindex="-1"
     aria-label="{note.name()} on the {note.string.letter} string"
-    aria-pressed={player.hand.is_holding(note)}
+    aria-pressed={playback.pose.hand.is_holding(note)}
     on.pointerdown={press(note, event)}
     on.pointerup={player.lift(touch_on(note, event))}
     on.pointercancel={player.lift(touch_on(note, event))}

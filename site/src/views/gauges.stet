@@ -1,5 +1,6 @@
 // The three things that make the tone, and how much bow there is to make it with.
 import ../rules/bow { Bow, farthest, heaviest, lightest, nearest }
+import ../state/playback
 import ../state/player
 
 pub fn centimeters_a_second(held: Bow) -> Int { (held.velocity.abs() + 5) / 10 }
@@ -7,31 +8,33 @@ pub fn centimeters_a_second(held: Bow) -> Int { (held.velocity.abs() + 5) / 10 }
 pub fn distance_of(held: Bow) -> Text { "{(F64(held.distance) / 10.0).to_fixed(1)} cm" }
 
 pub view Gauges() {
-  live speed = centimeters_a_second(player.bow)
-  live hair = (player.bow.hair_left() + 5_000) / 10_000
+  live speed = centimeters_a_second(playback.pose.bow)
+  live hair = (playback.pose.bow.hair_left() + 5_000) / 10_000
 
   <div class="gauges">
     <div class="gauge pressure">
       <span>"Pressure " <kbd>"↑"</kbd><kbd>"↓"</kbd><small>"or scroll"</small></span>
-      <b>"{player.bow.pressure}%"</b>
+      <b>"{playback.pose.bow.pressure}%"</b>
       <input
         type="range"
         aria-label="Pressure"
         min={lightest}
         max={heaviest}
-        value={player.bow.pressure}
+        value={playback.pose.bow.pressure}
+        disabled={playback.is_playing}
         on.input={player.set_pressure(value)}
       />
     </div>
     <div class="gauge distance">
       <span>"From the bridge"</span>
-      <b>{distance_of(player.bow)}</b>
+      <b>{distance_of(playback.pose.bow)}</b>
       <input
         type="range"
         aria-label="Distance from the bridge"
         min={nearest}
         max={farthest}
-        value={player.bow.distance}
+        value={playback.pose.bow.distance}
+        disabled={playback.is_playing}
         on.input={player.set_distance(value)}
         on.keydown.up={event.stop_propagation()}
         on.keydown.down={event.stop_propagation()}
@@ -42,10 +45,10 @@ pub view Gauges() {
       <b>"{@speed} cm/s"</b>
       <Bar amount={@speed} full={80}/>
     </div>
-    <div class="gauge hair" class.low={player.bow.is_on_string and @hair < 10}>
+    <div class="gauge hair" class.low={playback.pose.bow.is_on_string and @hair < 10}>
       <span>"Bow left"</span>
       <b>"{@hair} cm"</b>
-      <Bar amount={player.bow.hair_left()} full={bow.hair_length}/>
+      <Bar amount={playback.pose.bow.hair_left()} full={bow.hair_length}/>
     </div>
   </div>
 }

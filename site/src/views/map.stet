@@ -2,6 +2,7 @@
 import widgets/dialog
 
 import ../rules/tone_map { Cell, Pace, column_of, columns, row_of, rows }
+import ../state/playback
 import ../state/player
 import ../state/recording
 import ../state/survey
@@ -60,7 +61,7 @@ fn corner_of(column: Int, row: Int) -> Text {
 
 view Chart(pace: Pace) {
   // A bow that isn't moving could start at any pace, so each chart shows where it is.
-  live has_bow = (player.bow.stroke().map(stroke => Cell.of(stroke).pace) else pace) == pace
+  live has_bow = (playback.pose.bow.stroke().map(stroke => Cell.of(stroke).pace) else pace) == pace
   live picked = recording.picked?.pose.bow.stroke().map(stroke => Cell.of(stroke))
 
   <g data-pace={pace.name} transform="translate({Int(pace) * (chart_width + 8)} 0)">
@@ -92,7 +93,10 @@ view Chart(pace: Pace) {
     if @has_bow {
       <rect
         class="cursor"
-        transform={corner_of(column_of(player.bow.distance), row_of(player.bow.pressure))}
+        transform={corner_of(
+          column_of(playback.pose.bow.distance),
+          row_of(playback.pose.bow.pressure),
+        )}
         width={cell_width}
         height={cell_height}
         rx="3"

@@ -1,6 +1,7 @@
 .panel.review { grid-column: 1 / -1; grid-template: 1.9rem 2.9rem / minmax(0, 1fr) 23rem; gap: 0.25rem 1.5rem; }
 .panel.review > header { align-items: center; justify-content: start; }
 h2, .duration { white-space: nowrap; }
+header button { min-width: 8rem; margin-left: auto; }
 .duration { font-variant-numeric: tabular-nums; }
 .review .summary { flex: 1; color: var(--tone); line-height: 1.15; }
 .summary strong { color: var(--ivory); }

@@ -5,6 +5,7 @@ import ../rules/moment { Moment }
 import ../rules/slips { sample_rate }
 import ../rules/summary { Fault }
 import ../rules/tone { Advice, advice_for }
+import ../state/playback
 import ../state/recording
 import ./gauges { centimeters_a_second, distance_of }
 import ./strip { Legend, Strip }
@@ -32,6 +33,7 @@ pub view Review() {
       if recording.has_take {
         <p class="duration">{seconds_of(recording.length)}</p>
         <Summary/>
+        <PlayButton/>
       }
     </header>
     if recording.has_take {
@@ -43,6 +45,17 @@ pub view Review() {
     }
     <div class="closer"><Picked/><Legend/></div>
   </section>
+}
+
+view PlayButton() {
+  <button
+    class="small"
+    class.primary={playback.is_playing}
+    on.click={if playback.is_playing { playback.stop() } else { playback.start() }}
+  >
+    <Icon name={if playback.is_playing { icons.square } else { icons.play }}/>
+    if playback.is_playing { "Stop" } else { "Hear it again" }
+  </button>
 }
 
 fn correction_for(fault: Fault) -> Text {

@@ -22,9 +22,10 @@
 .lifted .glow { opacity: 0; }
 .lifted .bow { --bow-height: 16px; }
 
-.cue, .invitation { font-size: 18px; font-weight: 600; text-anchor: middle; pointer-events: none; }
+.cue, .invitation, .playback-sign { font-size: 18px; font-weight: 600; text-anchor: middle; pointer-events: none; }
 .cue rect { fill: var(--tone); }
-.cue text { fill: #1a1512; }
+.playback-sign rect { fill: var(--ivory); }
+.cue text, .playback-sign text { fill: #1a1512; }
 .invitation rect { fill: #120d0ae6; stroke: var(--clean); }
 .invitation text { fill: var(--ivory); }
 .for-touch { display: none; }

@@ -2,6 +2,7 @@
 import ../rules/bow { hair_length, heaviest, pressure_of_pen }
 import ../rules/notes { CelloString, Note }
 import ../state/engine
+import ../state/playback
 import ../state/player
 import ../state/speaker
 import ./woodwork { bridge_y, center_x, stage_height, stage_width }
@@ -54,6 +55,7 @@ fn land(event: PointerEvent) {
   }
 
   if event.button != 0 or player.held_pointer is not none { return }
+  playback.stop()
   follow(event)
   player.take_bow(:pointer(event.id))
 }
@@ -64,11 +66,11 @@ fn turn_wheel(event: PointerEvent) {
   pixels = @spare_wheel_pixels - event.dy
   change = (pixels / wheel_pixels_per_percent).trunc()
   @spare_wheel_pixels = pixels - change * wheel_pixels_per_percent
-  player.set_pressure(player.bow.pressure + change.to_int_clamped(-heaviest, heaviest))
+  player.set_pressure(playback.pose.bow.pressure + change.to_int_clamped(-heaviest, heaviest))
 }
 
 pub view Stage() {
-  live bow_y = bridge_y - F64(player.bow.distance) * units_per_millimeter
+  live bow_y = bridge_y - F64(playback.pose.bow.distance) * units_per_millimeter
 
   <svg
     class="stage"
@@ -87,21 +89,22 @@ pub view Stage() {
     for string in CelloString.all { <StringOnCello string={string}/> }
     <g
       class="contact"
-      class.lifted={not player.bow.is_on_string}
-      transform="translate({string_x(player.hand.bowed_string)} {@bow_y})"
+      class.lifted={not playback.pose.bow.is_on_string}
+      transform="translate({string_x(playback.pose.hand.bowed_string)} {@bow_y})"
     >
       <circle class="glow" r="17"/>
-      <g class="bow" transform="translate({F64(player.bow.place) / 1000.0} 0)">
+      <g class="bow" transform="translate({F64(playback.pose.bow.place) / 1000.0} 0)">
         <woodwork.BowStick/>
       </g>
       if cue() is some(words) { <Cue words={words}/> }
     </g>
-    if not speaker.has_woken and not player.bow.is_on_string { <Invitation/> }
+    if not speaker.has_woken and not playback.pose.bow.is_on_string { <Invitation/> }
+    if playback.is_playing { <PlaybackSign/> }
   </svg>
 }
 
 fn cue() -> Text? {
-  if player.bow.has_run_out() { return "turn back" }
+  if playback.pose.bow.has_run_out() { return "turn back" }
   if engine.tone == :clean { return "singing" }
   match try engine.advice {
     :press_more => "press more"
@@ -125,12 +128,19 @@ view Invitation() {
   </g>
 }
 
+view PlaybackSign() {
+  <g class="playback-sign" transform="translate({center_x} 362)">
+    <rect x="-125" y="-17" width="250" height="34" rx="17"/>
+    <text y="6">"Playback of your take"</text>
+  </g>
+}
+
 view StringOnCello(string: CelloString) {
-  live is_bowed = string == player.hand.bowed_string
+  live is_bowed = string == playback.pose.hand.bowed_string
 
   // A string swings wider under a faster bow, and under one that's nearer the bridge.
   live swing = if @is_bowed {
-    min(16.0, 2.0 * F64(player.bow.velocity.abs()) / F64(player.bow.distance))
+    min(16.0, 2.0 * F64(playback.pose.bow.velocity.abs()) / F64(playback.pose.bow.distance))
   } else {
     0.0
   }

@@ -4,11 +4,11 @@
 /* Each verdict has its own pattern, like the map's marks, so that none needs its color. */
 .strip > .band { inset-block: 1.25rem 0.15rem; }
 [data-tone="clean"] { background: var(--tone); }
-[data-tone="whistle"] { background: radial-gradient(var(--tone) 1.5px, #0000 2.2px) left / 6px 6px; }
+[data-tone="whistle"] { background: radial-gradient(var(--tone) 1.5px, #0000 2.2px) 0 0 / 6px 6px; }
 [data-tone="crunch"] {
   background:
-    repeating-linear-gradient(45deg, var(--tone) 0 1.5px, #0000 1.5px 7px),
-    repeating-linear-gradient(-45deg, var(--tone) 0 1.5px, #0000 1.5px 7px);
+    linear-gradient(45deg, #0000 42%, var(--tone) 46% 54%, #0000 58%) 0 0 / 8px 8px,
+    linear-gradient(-45deg, #0000 42%, var(--tone) 46% 54%, #0000 58%) 0 0 / 8px 8px;
 }
 [data-tone="none"] { background: linear-gradient(var(--faint) 0 0) center / 100% 2px no-repeat; }
 
@@ -34,6 +34,7 @@
 .run-out { translate: -100%; }
 
 .strip > .picker { top: 1.1rem; width: 8px; border: 2px solid #fff; border-radius: 4px; outline: 1px solid #000; translate: -50%; }
+.strip > .playhead { inset-block: -0.15rem; width: 3px; background: #fff; outline: 1px solid #000; translate: -50%; }
 
 .swatches { display: flex; flex-wrap: wrap; gap: 0 0.6rem; margin: 0; padding: 0; color: var(--faint); font-size: 0.8125rem; list-style: none; }
 .swatches li { display: flex; align-items: center; gap: 0.25rem; margin: 0; }

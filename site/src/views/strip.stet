@@ -3,6 +3,7 @@ import ../rules/moment { Bowing }
 import ../rules/picking { Step }
 import ../rules/runs { notes_of, run_outs_of, runs_of }
 import ../rules/slips { sample_rate }
+import ../state/playback
 import ../state/recording
 
 // A take grows across the strip for this long, and is then squeezed to fit.
@@ -88,6 +89,9 @@ pub view Strip(reading: Str, on.leave) {
     }
     if recording.picked_time is some(time) {
       <div class="picker" style.left="{percent_of(time)}%"></div>
+    }
+    if playback.position is some(time) {
+      <div class="playhead" style.left="{percent_of(time)}%"></div>
     }
   </div>
 }

@@ -1,7 +1,7 @@
 // What the slips say about the tone, and what to do about it.
 import ../rules/tone { Tone }
 import ../state/engine
-import ../state/player
+import ../state/playback
 
 const vibrations_shown = 8
 const box_width = 44
@@ -14,9 +14,9 @@ pub table name_of(tone: Tone) -> Str {
 
 fn headline() -> Text {
   if engine.tone is some(tone) { return name_of(tone) }
-  if player.bow.has_run_out() { return "Out of bow" }
-  if not player.bow.is_on_string { return "Bow lifted" }
-  if player.bow.stroke() is none { "Bow at rest" } else { "Listening…" }
+  if playback.pose.bow.has_run_out() { return "Out of bow" }
+  if not playback.pose.bow.is_on_string { return "Bow lifted" }
+  if playback.pose.bow.stroke() is none { "Bow at rest" } else { "Listening…" }
 }
 
 // What to do, and then some more about it.
@@ -24,17 +24,19 @@ fn guidance() -> (Text, Text) {
   match engine.advice {
     some(:press_more) => ("Press more.", "Or slow down, or back off the bridge.")
     some(:press_less) => ("Press less.", "Or speed up, or go nearer the bridge.")
+    none if playback.is_playing => ("This is playback.", "Bow or finger a note to take over.")
     none if engine.tone == :clean => ("It’s singing.", "Keep the bow just like this.")
-    none if player.bow.has_run_out() => ("Turn back.", "There’s no more hair in that direction.")
-    none if not player.bow.is_on_string => ("Drag sideways.", "Press on the cello to start.")
+    none if playback.pose.bow.has_run_out() =>
+      ("Turn back.", "There’s no more hair in that direction.")
+    none if not playback.pose.bow.is_on_string => ("Drag sideways.", "Press on the cello to start.")
     none => ("Draw it steadily.", "The string needs a moment to settle.")
   }
 }
 
 pub view Verdict() {
   live words = guidance()
-  live rate = if engine.report.stretch.is_full() {
-    engine.report.stretch.slips_per_vibration().to_fixed(1)
+  live rate = if engine.stretch.is_full() {
+    engine.stretch.slips_per_vibration().to_fixed(1)
   } else {
     "–"
   }
@@ -51,8 +53,8 @@ pub view Verdict() {
 
 // There's a box for each vibration, and a mark for each slip.
 view SlipStrip() {
-  live period = engine.report.stretch.period
-  live slips = engine.report.stretch.latest_slips(vibrations_shown * @period)
+  live period = engine.stretch.period
+  live slips = engine.stretch.latest_slips(vibrations_shown * @period)
   live scale = F64(box_width) / F64(@period)
 
   <svg
@@ -73,7 +75,7 @@ view SlipStrip() {
         rx="1"
       />
     }
-    if not player.bow.is_on_string {
+    if not playback.pose.bow.is_on_string {
       <text x="50%" y="17">"Each box is a vibration. Each slip will leave a mark."</text>
     }
   </svg>
