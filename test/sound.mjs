@@ -2,41 +2,9 @@
 // A page test's audio thread makes no samples, so this listens to the built page in a real browser.
 import { setTimeout as sleep } from "node:timers/promises"
 import { withTab } from "./support/chromium.mjs"
+import { addMicrophone } from "./support/microphone.mjs"
 
-// This runs in the page. It taps whatever goes to the speakers, and defines `listen`.
-function addMicrophone() {
-  const connect = AudioNode.prototype.connect
-  let analyser
-  AudioNode.prototype.connect = function (target, ...rest) {
-    if (target === this.context.destination) {
-      analyser = new AnalyserNode(this.context, { fftSize: 4096 })
-      connect.call(this, analyser)
-      window.audio = this.context
-    }
-    return connect.call(this, target, ...rest)
-  }
-
-  // The pitch is given by the first shift at which the sound nearly matches itself.
-  function pitchOf(samples) {
-    const head = samples.subarray(0, 2048)
-    const energy = head.reduce((sum, sample) => sum + sample ** 2, 0)
-    const mismatch = shift => head.reduce((sum, sample, i) => sum + (sample - samples[i + shift]) ** 2, 0)
-    for (let shift = 40; shift < 1000; shift++) {
-      if (mismatch(shift) < energy / 10 && mismatch(shift) <= mismatch(shift + 1)) return 48000 / shift
-    }
-    return 0
-  }
-
-  window.listen = () => {
-    const samples = new Float32Array(4096)
-    analyser?.getFloatTimeDomainData(samples)
-    const headline = document.querySelector(".headline")?.textContent
-    const { notesEarned, hasDroppedReport } = window
-    return { headline, notesEarned, hasDroppedReport, peak: Math.max(...samples.map(Math.abs)), hertz: pitchOf(samples) }
-  }
-}
-
-// This runs in the page too. It stops the sound and then the teacher, during the scale's first
+// This runs in the page. It stops the sound and then the teacher, during the scale's first
 // note, so that the teacher's last report is still standing once the player has the bow.
 function interruptTeacher() {
   const button = name => [...document.querySelectorAll("button")].find(it => (it.title || it.textContent) === name)

@@ -16,6 +16,11 @@ pub type Take {
 
 pub fn Take.length(self) -> Int { length_of(@moments) }
 
+// This goes on past the take's end, so that its last note rings as it did.
+pub fn Take.sound(self) -> List<F32> {
+  @moments.flat_map(it => it.sound) + @silence.flat_map(it => it.sound)
+}
+
 fn Take.is_over(self) -> Bool { length_of(@silence) >= closing_seconds * sample_rate }
 
 fn Take.add(edit self, take latest: Moment) {

@@ -5,6 +5,7 @@ import ../rules/picking { start_of_note }
 import ../rules/slips { sample_rate }
 import ./player
 import ./recording
+import ./tape
 
 // The time in the take that's being heard.
 pub var position: Size? = none
@@ -23,13 +24,17 @@ pub fn start() {
   @position = start_of_note(recording.recorder.kept.moments, recording.picked_time else 0)
 }
 
-pub fn stop() { @position = none }
+pub fn stop() {
+  @position = none
+  tape.stop()
+}
 
 task run_along {
   run while @is_playing
 
   var last_frame = await Window.next_frame()
   loop {
+    tape.keep_up(@position else return)
     now = await Window.next_frame()
     before = @position else return
     time = before

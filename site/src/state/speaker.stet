@@ -3,6 +3,7 @@ import browser
 
 import ../physics/echoes
 import ../rules/slips { sample_rate }
+import ./playback
 
 const volume = 0.09
 
@@ -19,6 +20,10 @@ pub var has_woken = false
 pub var context: AudioContext? = none
 pub var is_muted = false
 var output: GainNode? = none
+
+// The live strings and a take both go in at the body.
+var strings: GainNode? = none
+pub var body: AudioNode? = none
 
 // A browser only allows sound after a key, a press or the end of a touch, and may suspend it again
 // at any time.
@@ -45,6 +50,18 @@ pub fn toggle_mute() {
   }
 }
 
+// A string that's still ringing would be heard over the take.
+task damp_for_playback {
+  restart on playback.is_playing
+
+  damper = @strings else return
+  damper.gain.set_target_at_time(
+    if playback.is_playing { 0 } else { 1 },
+    damper.context.current_time,
+    0.005,
+  )
+}
+
 fn level() -> F64 {
   if @is_muted { 0.0 } else { volume }
 }
@@ -53,7 +70,8 @@ pub fn connect(bridge: AudioNode) {
   audio = bridge.context
 
   // The bow's steady drag on the bridge makes no sound, and would only use up the headroom.
-  var chain: List<AudioNode> = [bridge, BiquadFilterNode(audio, type: :highpass, frequency: 60)]
+  (damper, inlet) = (GainNode(audio), BiquadFilterNode(audio, type: :highpass, frequency: 60))
+  var chain: List<AudioNode> = [bridge, damper, inlet]
   for peak in Resonance.all {
     chain.push(
       BiquadFilterNode(
@@ -73,6 +91,8 @@ pub fn connect(bridge: AudioNode) {
   chain.push(DynamicsCompressorNode(audio, threshold: -14, knee: 8, ratio: 16, attack: 0.002))
   chain.push(audio.destination)
   for i in 1..chain.size { chain[i - 1].connect(chain[i]) }
+  @strings = damper
+  @body = inlet
   @output = gain
 }
 
