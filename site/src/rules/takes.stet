@@ -9,6 +9,8 @@ pub type Take {
   pub readonly moments: List<Moment> = [],
   // What has come since the last stroke. It only joins the take if there's another.
   pub readonly silence: List<Moment> = [],
+  // How much time has been dropped from its start.
+  pub readonly dropped: Int = 0,
 }
   claim length_of(@moments) <= 30 * 48_000
   claim if @moments.last() is some(last) { last.bowing is not none }
@@ -34,6 +36,7 @@ fn Take.add(edit self, take latest: Moment) {
   @silence.push(latest)
   if not is_stroke { return }
   @moments.append(replace(edit @silence, []))
+  @dropped += max(0, length_of(@moments) - longest_take)
   keep_end(edit @moments)
 }
 

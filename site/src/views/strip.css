@@ -1,8 +1,10 @@
 .strip { position: relative; grid-column: 1; border-radius: 4px; background: var(--well); cursor: pointer; touch-action: pan-y; user-select: none; }
-.strip > div { position: absolute; inset-block: 0; }
+.strip div { position: absolute; inset-block: 0; }
+.window, .ribbon { width: 100%; }
+.window { contain: strict; }
 
 /* Each verdict has its own pattern, like the map's marks, so that none needs its color. */
-.strip > .band { inset-block: 1.25rem 0.15rem; }
+.strip .band { inset-block: 1.25rem 0.15rem; }
 [data-tone="clean"] { background: var(--tone); }
 [data-tone="whistle"] { background: radial-gradient(var(--tone) 1.5px, #0000 2.2px) 0 0 / 6px 6px; }
 [data-tone="crunch"] {
@@ -33,8 +35,8 @@
 }
 .run-out { translate: -100%; }
 
-.strip > .picker { top: 1.1rem; width: 8px; border: 2px solid #fff; border-radius: 4px; outline: 1px solid #000; translate: -50%; }
-.strip > .playhead { inset-block: -0.15rem; width: 3px; background: #fff; outline: 1px solid #000; translate: -50%; }
+.strip .picker { top: 1.1rem; width: 8px; border: 2px solid #fff; border-radius: 4px; outline: 1px solid #000; translate: -50%; }
+.strip .playhead { inset-block: -0.15rem; width: 3px; background: #fff; outline: 1px solid #000; translate: -50%; }
 
 .swatches { display: flex; flex-wrap: wrap; gap: 0 0.6rem; margin: 0; padding: 0; color: var(--faint); font-size: 0.8125rem; list-style: none; }
 .swatches li { display: flex; align-items: center; gap: 0.25rem; margin: 0; }

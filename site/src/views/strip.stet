@@ -6,10 +6,10 @@ import ../rules/slips { sample_rate }
 import ../state/playback
 import ../state/recording
 
-// A take grows across the strip for this long, and is then squeezed to fit.
-const least_span = 6 * sample_rate
+// The strip's span grows in steps, so that its notes needn't all be laid out again in each frame.
+const span_step = 3 * sample_rate
 
-live span = max(least_span, recording.length)
+live span = span_step * max(2, recording.length.ceil_div(span_step))
 
 fn percent_of(time: Int) -> F64 { (100.0 * F64(time) / F64(@span)).round_to(2) }
 
@@ -40,9 +40,6 @@ fn press_key(event: KeyEvent) {
 // A press doesn't give this the focus, since that would take the arrow keys from the bow.
 pub view Strip(reading: Str, on.leave) {
   var is_held = false
-  live notes = notes_of(recording.recorder.kept.moments)
-  live bands = runs_of(recording.recorder.kept.moments, it => (it.bowing, it.tone))
-  live run_outs = run_outs_of(recording.recorder.kept)
 
   <div
     class="strip"
@@ -63,21 +60,39 @@ pub view Strip(reading: Str, on.leave) {
     on.pointercancel={@is_held = false}
     on.keydown={if event.key == "Escape" { on.leave() } else { press_key(event) }}
   >
-    for i, band in @bands key i {
+    <div class="window"><Ribbon/></div>
+    if recording.picked_time is some(time) {
+      <div class="picker" style.left="{percent_of(time)}%"></div>
+    }
+    if playback.position is some(time) {
+      <div class="playhead" style.left="{percent_of(time)}%"></div>
+    }
+  </div>
+}
+
+// A full take slides along as one piece, on which each note keeps its place.
+view Ribbon() {
+  live notes = notes_of(recording.recorder.kept.moments)
+  live bands = runs_of(recording.recorder.kept.moments, it => (it.bowing, it.tone))
+  live run_outs = run_outs_of(recording.recorder.kept)
+  live dropped = recording.recorder.kept.dropped
+
+  <div class="ribbon" style.translate="{-percent_of(@dropped)}%">
+    for band in @bands key @dropped + band.start {
       if band.value is (some(_), tone) {
         <div
           class="band"
           data-tone={tone?.name else "none"}
-          style.left="{percent_of(band.start)}%"
+          style.left="{percent_of(@dropped + band.start)}%"
           style.width="{percent_of(band.length)}%"
         ></div>
       }
     }
-    for i, note in @notes key i {
+    for note in @notes key @dropped + note.start {
       if note.value is some(bowing) {
         <div
           class="bowed-note"
-          style.left="{percent_of(note.start)}%"
+          style.left="{percent_of(@dropped + note.start)}%"
           style.width="{percent_of(note.length)}%"
         >
           <Label bowing={bowing}/>
@@ -85,13 +100,11 @@ pub view Strip(reading: Str, on.leave) {
       }
     }
     for i, time in @run_outs key i {
-      <div class="run-out" title="The bow ran out" style.left="{percent_of(time)}%"></div>
-    }
-    if recording.picked_time is some(time) {
-      <div class="picker" style.left="{percent_of(time)}%"></div>
-    }
-    if playback.position is some(time) {
-      <div class="playhead" style.left="{percent_of(time)}%"></div>
+      <div
+        class="run-out"
+        title="The bow ran out"
+        style.left="{percent_of(@dropped + time)}%"
+      ></div>
     }
   </div>
 }

@@ -4,15 +4,15 @@ import ../helpers { open_with_whole_bow, play_three_tones, stroke, text_of }
 
 with test_tabs
 
-// When each of these begins and ends, on a strip that spans six seconds.
-fn times_of(tab: BrowserTab, selector: Str) -> Text {
+// When each of these begins and ends, on a strip that spans so many seconds.
+fn times_of(tab: BrowserTab, selector: Str, seconds: F64 = 6.0) -> Text {
   strip = tab.bounding_box(css(".strip"))
   times = tab.bounding_boxes(css(selector)).map(box => {
     (from, to) = (box.x - strip.x, box.x + box.width - strip.x)
-    "{(6.0 * from / strip.width).to_fixed(2)}-{(6.0 * to / strip.width).to_fixed(2)}"
+    "{(seconds * from / strip.width).to_fixed(2)}-{(seconds * to / strip.width).to_fixed(2)}"
   })
 
-  times.join(" ")
+  times.join(" ").replace("-0.00-", "0.00-")
 }
 
 test "a note has no verdict at first, and is drawn as it's played" {
@@ -74,4 +74,6 @@ test "forty seconds of bowing leave the last thirty" {
 
   expect text_of(tab, ".duration, .summary strong") == "30.0 s|15 of 15 notes sang."
   expect tab.texts(css(".bowed-note b")) == List.filled(15, "D3")
+  expect times_of(tab, ".bowed-note", seconds: 30.0)
+    == List.filled_by(15, i => "{2 * i}.00-{2 * i + 2}.00").join(" ")
 }
