@@ -17,6 +17,7 @@ pub view Help() {
       <div class="stack">
         <Controls/>
         <Explanation/>
+        <Takes/>
         <button class="primary" on.click={@is_open = false}>"Back to the cello"</button>
       </div>
     </dialog.Dialog>
@@ -50,5 +51,30 @@ view Explanation() {
     <dd>"The hair loses its grip too soon, so it needs more pressure."</dd>
     <dt data-tone="crunch">"Crunch"</dt>
     <dd>"The hair holds on too long, so it needs less."</dd>
+  </dl>
+}
+
+view Takes() {
+  <h2>"Your take"</h2>
+  <p>
+    "A take is what you just played, up to its last 30 seconds. It ends after three seconds "
+    "without a stroke, and stays until your next one has a verdict, or you reload."
+  </p>
+  <dl>
+    <dt>"Read"</dt>
+    <dd>
+      "The strip has each note, with → for a down-bow or ← for an up-bow, over its verdicts. "
+      "A note sang if it was clean for longer than it had either fault."
+    </dd>
+    <dt>"Pick"</dt>
+    <dd>
+      "Click or touch the strip to look closer. Or Tab to it, and use ← and →, with Shift for "
+      "fine steps, or ↓ and ↑ to go by notes. Esc gives the arrows back to the bow."
+    </dd>
+    <dt>"Hear"</dt>
+    <dd>
+      "“Hear it again” plays from the note that you picked, or else from the start. It earns no "
+      "marks, and your own settings come back when it ends."
+    </dd>
   </dl>
 }
