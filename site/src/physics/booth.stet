@@ -25,7 +25,7 @@ pub fn Booth.play(edit self, gesture: Gesture, held: Bow) {
 }
 
 pub fn Booth.fill(edit self, edit block: [F32]) {
-  claim @sound == (if old @sound.size < 24_000 { old @sound + block } else { old @sound })
+  claim identical(@sound, if old @sound.size < 24_000 { old @sound + block } else { old @sound })
 
   @cello.fill(edit block)
   if @sound.size < longest_moment { @sound.extend(block) }

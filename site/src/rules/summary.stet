@@ -72,6 +72,8 @@ pub fn summarize(notes: [Tally]) -> Summary {
 
   var worst = 0
   for i in 1..notes.size {
+    invariant 0 <= worst < i and had_most(notes[..i], worst, tone)
+
     if notes[i].time_of(tone) > notes[worst].time_of(tone) { worst = i }
   }
 

@@ -10,6 +10,9 @@ import ./tape
 // The time in the take that's being heard.
 pub var position: Size? = none
 
+// A take that plays to its end isn't stopped, so its last note rings on.
+var is_stopped = true
+
 pub live is_playing = @position is not none
 pub live heard = recording.moment_at(@position)
 
@@ -21,11 +24,18 @@ pub fn start() {
   player.stop_watching()
   player.lift_bow()
   recording.end()
+  @is_stopped = false
   @position = start_of_note(recording.recorder.kept.moments, recording.picked_time else 0)
 }
 
 pub fn stop() {
   @position = none
+  @is_stopped = true
+}
+
+task cut_the_sound {
+  run while @is_stopped
+
   tape.stop()
 }
 
