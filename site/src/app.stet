@@ -1,12 +1,16 @@
 import icons { Icon }
 import widgets/dialog
 
+import ./physics/booth { Booth }
 import ./physics/cello { Report }
 import ./rules/attempt { Attempt }
+import ./rules/moment { Moment }
 import ./rules/stay { Finding, Stay }
+import ./rules/takes { Recorder }
 import ./rules/tone_map { ToneMap }
 import ./state/engine
 import ./state/keyboard
+import ./state/recording
 import ./state/speaker
 import ./state/survey
 import ./views/fingerboard { Fingerboard }
@@ -37,6 +41,10 @@ claim before ToneMap.mark(_, cell, tone) {
 
 claim never uses ToneMap.mark except [survey.observe]
 claim before survey.clear() { dialog.confirm returned true }
+
+// Every moment of a take was collected from a cello, and there's one way into the take.
+claim never uses Moment.new except [Booth.collect]
+claim never uses Recorder.add except [recording.observe]
 
 fn press_key(event: KeyEvent) {
   speaker.wake()

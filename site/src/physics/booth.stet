@@ -14,7 +14,7 @@ pub type Booth { pub readonly cello: Cello, bow: Bow, sound: List<F32> }
 pub fn Booth.new() -> Booth { Booth { cello: Cello(), bow: Bow(), sound: [] } }
 
 pub fn Booth.play(edit self, gesture: Gesture, held: Bow) {
-  require gesture.stroke == held.stroke()
+  proved require gesture.stroke == held.stroke()
 
   // One gesture's sound is never put down to the next.
   claim @cello.gesture == gesture and @bow == held and @sound.is_empty()

@@ -62,3 +62,6 @@ pub spec fn Moment.is_part_of(self, whole: Moment) -> Bool {
     and @tone == whole.tone
     and @sound.size <= whole.sound.size
 }
+
+// The same for proofs, where it can't overflow.
+pub spec fn samples_in(moments: [Moment]) -> Int { moments.sum(moment => moment.length()) }

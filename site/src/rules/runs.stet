@@ -1,5 +1,5 @@
 // Cuts a take into runs of moments that have something in common, such as their note.
-import ./moment { Bowing, Moment, length_of }
+import ./moment { Bowing, Moment, samples_in }
 import ./takes { Take }
 
 // The moments from `first` up to `end` all have this value. The other two are times.
@@ -40,6 +40,8 @@ pub fn notes_of(moments: [Moment]) -> List<Run<Bowing?>> {
     result[i].first == result[i - 1].end and result[i].value != result[i - 1].value
   }
 
+  claim every run in result { is_placed(run, moments) }
+
   runs_of(moments, it => it.bowing)
 }
 
@@ -56,4 +58,11 @@ pub fn run_outs_of(kept: Take) -> List<Int> {
   }
 
   times
+}
+
+// A run's times are those of its own moments.
+spec fn is_placed<T>(run: Run<T>, moments: [Moment]) -> Bool {
+  0 <= run.first < run.end <= moments.size
+    and run.start == samples_in(moments[..run.first])
+    and run.start + run.length == samples_in(moments[..run.end])
 }

@@ -28,16 +28,20 @@ fn time_of(moments: [Moment], tone: Tone) -> Int {
 }
 
 pub fn tallies_of(moments: [Moment]) -> List<Tally> {
-  notes_of(moments).filter_map(run => {
-    bowing = try run.value
-    own = moments[run.first..run.end]
-    Tally {
-      note: bowing.note,
-      clean: time_of(own, :clean),
-      whistle: time_of(own, :whistle),
-      crunch: time_of(own, :crunch),
-    }
-  })
+  notes_of(moments).filter_map(run => tally_of(try run.value?.note, moments[run.first..run.end]))
+}
+
+fn tally_of(note: Note, own: [Moment]) -> Tally {
+  claim every tone: Tone {
+    result.time_of(tone) == own.filter(it => it.tone == tone).sum(it => it.length())
+  }
+
+  Tally {
+    note,
+    clean: time_of(own, :clean),
+    whistle: time_of(own, :whistle),
+    crunch: time_of(own, :crunch),
+  }
 }
 
 pub data Fault { tone: Tone, note: Note }

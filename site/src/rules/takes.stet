@@ -1,5 +1,5 @@
 // Decides which moments make up the take.
-import ./moment { Moment, length_of }
+import ./moment { Moment, length_of, samples_in }
 import ./slips { sample_rate }
 
 const longest_take = 30 * sample_rate
@@ -12,7 +12,7 @@ pub type Take {
   // How much time has been dropped from its start.
   pub readonly dropped: Int = 0,
 }
-  claim length_of(@moments) <= 30 * 48_000
+  claim samples_in(@moments) <= 30 * 48_000
   claim if @moments.last() is some(last) { last.bowing is not none }
   claim every rest in @silence { rest.bowing is none }
 
@@ -58,7 +58,7 @@ fn keep_end(edit moments: List<Moment>) {
 spec fn is_end_of(kept: [Moment], played: [Moment]) -> Bool {
   gone = played.size - kept.size
   gone >= 0
-    and kept.sum(it => it.length()) == min(played.sum(it => it.length()), 30 * 48_000)
+    and samples_in(kept) == min(samples_in(played), 30 * 48_000)
     and (if kept.size > 0 { kept[0].is_part_of(played[gone]) })
     and every i in 1..kept.size { identical(kept[i], played[gone + i]) }
 }
@@ -81,8 +81,22 @@ pub fn Recorder.add(edit self, take latest: Moment) -> ignorable Bool {
   // A rest changes nothing, and neither does a stray nudge after a take has ended.
   claim result
     == (if old @phase is :extending { latest.bowing is not none } else { latest.tone is not none })
+  claim (@phase is :extending) == (result or (old @phase is :extending and @phase is not :ended))
   claim if not result { identical(@kept.moments, old @kept.moments) }
   claim if result { is_end_of(@kept.moments, (old self).so_far() + [latest]) }
+
+  // A take begins with a stroke, and goes on until there have been three seconds without one.
+  claim (@phase is :ended)
+    == (latest.bowing is none
+      and (old @phase is :ended or (old self).silence_so_far() + latest.length() >= 3 * 48_000))
+
+  // Until then it loses nothing but what's over 30 seconds old, even as a draft.
+  claim if latest.bowing is not none {
+    is_end_of(@so_far(), (old self).so_far() + [latest]) and @silence_so_far() == 0
+  } else if @phase is not :ended {
+    identical(@so_far(), (old self).so_far() + [latest])
+      and @silence_so_far() == (old self).silence_so_far() + latest.length()
+  }
 
   is_stroke = latest.bowing is not none
   match replace(edit @phase, :ended) {
@@ -114,5 +128,13 @@ spec fn Recorder.so_far(self) -> [Moment] {
     :ended => []
     :drafting(draft) => draft.moments + draft.silence
     :extending => @kept.moments + @kept.silence
+  }
+}
+
+spec fn Recorder.silence_so_far(self) -> Int {
+  match @phase {
+    :ended => 0
+    :drafting(draft) => samples_in(draft.silence)
+    :extending => samples_in(@kept.silence)
   }
 }

@@ -21,6 +21,11 @@ pub live pose = @heard?.pose
   else Pose { hand: player.hand, bow: player.bow, has_vibrato: player.has_vibrato }
 
 pub fn start() {
+  claim player.bow.pressure == old player.bow.pressure
+    and player.bow.distance == old player.bow.distance
+  claim player.has_vibrato == old player.has_vibrato
+  claim old player.is_watching or player.hand == old player.hand
+
   player.stop_watching()
   player.lift_bow()
   recording.end()

@@ -29,6 +29,8 @@ pub fn move_pick(step: Step) {
 pub fn drop_pick() { @picked_time = none }
 
 pub fn observe(take heard: Moment) {
+  claim if player.is_watching or playback.is_playing { identical(@recorder, old @recorder) }
+
   // The last of the player's sound can arrive after the take has ended, and mustn't begin another.
   if player.is_watching or playback.is_playing { return }
   if @recorder.add(heard) { drop_pick() }
