@@ -21,6 +21,13 @@ test "opening the help lets go of the cello, and keys play nothing until it's cl
   expect text_of(tab, ".note, .headline") == "D3 147 Hz|Bow lifted"
 }
 
+test "the help fits a laptop" {
+  tab = open_tab("/")
+  tab.resize(1366, 768)
+  tab.click("Help")
+  expect tab.bounding_box("Back to the cello").y < 700.0
+}
+
 test "the longest tune fits a phone, a tablet and a laptop, where nothing needs scrolling to" {
   tab = open_tab("/")
   tab.click("Ode to Joy")

@@ -13,7 +13,7 @@ pub view Help() {
 
   <button class="ghost small" on.click={open()}>"Help"</button>
   if @is_open {
-    <dialog.Dialog aria-label="Help" on.close={@is_open = false}>
+    <dialog.Dialog class="help" aria-label="Help" on.close={@is_open = false}>
       <div class="stack">
         <Controls/>
         <Explanation/>

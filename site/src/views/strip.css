@@ -41,3 +41,4 @@
 .swatches { display: flex; flex-wrap: wrap; gap: 0 0.6rem; margin: 0; padding: 0; color: var(--faint); font-size: 0.8125rem; list-style: none; }
 .swatches li { display: flex; align-items: center; gap: 0.25rem; margin: 0; }
 .swatch { width: 12px; height: 12px; }
+.swatch[data-tone="crunch"] { background-size: 100% 100%; }
