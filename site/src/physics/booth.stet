@@ -5,7 +5,8 @@ import ../rules/moment { Moment, Pose }
 import ../rules/slips { sample_rate }
 import ./cello { Cello, Gesture }
 
-// A hidden tab collects no sound, so it mustn't pile up. The bow has come off by this time.
+// A hidden tab collects no sound, so it mustn't pile up. What has waited this long is dropped,
+// or the stroke that the player left in would begin the take that they came back to.
 const longest_moment = sample_rate / 2
 
 pub type Booth { pub readonly cello: Cello, bow: Bow, sound: List<F32> }
@@ -33,7 +34,8 @@ pub fn Booth.fill(edit self, edit block: [F32]) {
 
 // Hands over what the latest gesture has played, if it was the player's.
 pub fn Booth.collect(edit self) -> Moment? {
-  claim (result is none) == (@cello.gesture.performer == :teacher or old @sound.is_empty())
+  claim (result is none)
+    == (@cello.gesture.performer == :teacher or not (0 < old @sound.size < 24_000))
   claim if result is some(heard) {
     heard.stretch == @cello.stretch and identical(heard.sound, old @sound)
   }
@@ -46,7 +48,10 @@ pub fn Booth.collect(edit self) -> Moment? {
 
   sound = replace(edit @sound, [])
   gesture = @cello.gesture
-  if gesture.performer != :player or sound.is_empty() { return none }
+  if gesture.performer != :player or sound.is_empty() or sound.size >= longest_moment {
+    return none
+  }
+
   pose = Pose { hand: gesture.hand, bow: @bow, has_vibrato: gesture.has_vibrato }
   Moment(pose, @cello.stretch, sound)
 }

@@ -38,10 +38,10 @@ test "the teacher's playing makes no moment" {
   expect booth.collect() is none
 }
 
-test "sound that nobody collects doesn't pile up, and gets no verdict" {
+test "sound that nobody collects doesn't pile up, or turn up later" {
   var booth = Booth(), block = List.filled(480, F32(0.0))
   draw(edit booth, open_d)
   for _ in 0..200 { booth.fill(edit block) }
-  heard = booth.collect()
-  expect heard?.length() == 24_000 and heard?.tone is none
+  expect booth.sound.size == 24_000
+  expect booth.collect() is none
 }
