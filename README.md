@@ -1,6 +1,6 @@
 # First Cello Bow
 
-Draw a bow across a simulated cello string that can sing, whistle or crunch, and see where the good tone lies. There are no recordings. The page works out the string sticking to the hair and slipping, 48,000 times a second, and you hear the same slips that it counts. It draws the string in slow motion, maps the combinations that have sung, and has nine short lessons, each of which it can play for you.
+Draw a bow across a simulated cello string that can sing, whistle or crunch, and see where the good tone lies. No real cello was recorded. The page works out the string sticking to the hair and slipping, 48,000 times a second, and you hear the same slips that it counts. It draws the string in slow motion, maps the combinations that have sung, and has nine short lessons, each of which it can play for you. It keeps what you just played as a take, to look at and hear again.
 
 It's written in Stet, whose pages are experimental. It has only been tried in Chromium, and its sound needs https or localhost. Where it can't make sound, it says so and goes on judging in silence.
 
@@ -15,6 +15,7 @@ It's written in Stet, whose pages are experimental. It has only been tried in Ch
 | Distance | Drag lower to come nearer the bridge, or use the slider. |
 | Pressure | Use ↑ and ↓, the slider, or the wheel over the cello. A pen sets it by how hard you press. |
 | Notes | The rows that begin at Z, A, Q and 1 are the C, G, D and A strings. The first key is the open string, and each one after it is a semitone higher. You can also hold a note by touch, or click to pin a finger there until you click again, change strings or press "Show me". |
+| Your take | The strip shows each note, with → for a down-bow or ← for an up-bow, over its verdicts: solid for clean, dots for a whistle, crosses for a crunch and a thin line for none. A flag is where the bow ran out. Click or touch it to pick a moment. Or Tab to it, and use ← and → for a tenth of a second, with Shift for one frame, ↓ and ↑ for a note, or Home and End. Esc drops the pick, and gives the arrows back to the bow. "Hear it again" plays it. |
 
 ## The rules that it keeps
 
@@ -31,7 +32,7 @@ It's written in Stet, whose pages are experimental. It has only been tried in Ch
 11. **A take shows a tone or advice only where your own measured slips gave it,** for that note at that moment. A new note begins when the fingered note changes, or the bow starts or turns. The same pitch on another string is a new note. The strip marks each place where the bow ran out, which is at its end if that happened after the last stroke and before the bow was lifted.
 12. **A note's result is the verdict that it had longest.** Ties go to crunch, then whistle, and a note with no verdict isn't counted. The summary names the fault that lasted longest over the whole take, with ties as before, then the note that had most of it, the earliest if tied, and its advice. There's nothing to correct if neither fault totals 0.3 seconds and every counted note sang.
 13. **Looking at a take or hearing it never changes the take, marks the map or moves a lesson on.** Picking changes no setting either. A pick lasts until you drop it or the take changes. The arrows pick, and don't bow, only while the strip has the keyboard's focus, which a click or a touch doesn't give it.
-14. **Playback sounds as it did the first time.** It starts at the picked note, or at the next one if you picked a rest. The bow, fingers, gauges and verdict follow it, and the slow motion keeps its last film. "Stop", bowing, fingering or "Show me" ends it at once, and so does whatever lets go of the keys: Help, "Clear", the Command key or leaving the page. Your own pressure, distance and vibrato can't be changed while it plays. However it ends, they come back first, with your string and pinned finger. Mute applies, and with no sound it plays silently.
+14. **Playback sounds as it did the first time.** It's the very sound that the strings made, and its last note rings on. It starts at the picked note, or at the next one if you picked a rest. The bow, fingers, gauges and verdict follow it, and the slow motion keeps its last film. "Stop", bowing, fingering or "Show me" ends it at once, and so does whatever lets go of the keys: Help, "Clear", the Command key or leaving the page. Your own pressure, distance and vibrato can't be changed while it plays. However it ends, they come back first, with your string and pinned finger. Mute applies, and with no sound it plays silently.
 
 All the strings and notes share one map, and pressure is scaled so that the strings answer alike. The map and the lessons that you've passed are kept in your browser.
 
@@ -56,8 +57,21 @@ These hold for every input, in any call that returns. The numbers are those of t
 6. **The map and the lessons.**
    - A mark is earned exactly when every frame for 0.15 seconds has found the same tone and the same cell. That cell is the one for the stroke's speed, distance and pressure, and the page marks only what was earned.
    - Only a clean tone marks a cell as sung, and no later tone unmarks it. Until then it shows its latest fault, and marking one cell changes no other. "Clear" needs a yes.
-   - The teacher's gestures are labeled as the teacher's, and so is each count of them. The map and the lessons are given the tone of the latest count, with its note and the bow as it is now. They get no tone while the teacher plays, from a count of the teacher's, or while the audio thread is taken to be stalled.
+   - The teacher's gestures are labeled as the teacher's, and so is each count of them. The map and the lessons are given the tone of the latest count, with its note and the bow as it is now. They get no tone while the teacher or a take plays, from a count of the teacher's, or while the audio thread is taken to be stalled.
    - A lesson only moves on for the tone that it asks for. A held tone has to be unbroken and near enough to the bridge, and a tune goes one clean note at a time, never twice in a row on the same count.
+
+Rules 7 to 9 have no claims of their own. For takes:
+
+10. **The take.**
+    - It begins with a stroke, and ends exactly when the moments since the last one add up to three seconds, unless it's told to end.
+    - It holds just the last 30 seconds of the moments that it was given, up to its last stroke, in order and each with its own verdict.
+    - A rest never changes the moments that are shown, and a new take replaces them exactly when it gets its first verdict.
+11. **Its verdicts and notes.**
+    - Moments are only made by collecting them from a cello, and never for a gesture of the teacher's. Each one's verdict is judged from that cello's count, and goes with the note and the stroke that the count was for. A rest has no verdict.
+    - Each moment is in just one note or rest, and a new one begins exactly where the note or the bow's direction changes, or the bow starts or stops.
+12. **The summary.** Given how long each note had each verdict, the counts, the fault, its note and "nothing to correct" are just as rule 12 says. No note is blamed for a fault that it never had.
+13. **Hearing changes nothing.** No moment enters a take during playback, or while the teacher plays.
+14. **Playback.** Starting it leaves your pressure, distance and vibrato as they were, and your fingers too, unless the teacher had them.
 
 A pen's force becomes the nearest percent of pressure, and at least 5%. A pen with no force gives none.
 
@@ -68,13 +82,15 @@ A pen's force becomes the nearest percent of pressure, and at least 5%. A pen wi
 - Turning keys, touches, clicks and a pen into held fingers and moves of the bow. That includes where a press sets the bow down, which of several holders moves it, and how many pixels make 5 mm.
 - The work of each frame: passing on the gesture, the count and the time, noticing that the audio thread has stalled, and showing no verdict then.
 - That a tune does move on, and that marks and passes are saved.
+- For a take: passing each moment on, ending it for "Show me", playback or three seconds in another tab, handing each note's moments to the summary, and marking where the bow ran out.
+- Picking, and that it changes nothing. Where playback starts, what follows it, what ends it, and that your settings stay as they were while it runs.
 - The words, the controls, the figures and the drawings, by page tests.
-- The sound. test/sound.mjs plays the built page in Chromium, and measures its pitch and level. test/no_sound.mjs takes the sound away in four ways. Nobody has judged it by ear yet, and test/pen.mjs uses Chromium's simulated pen.
+- The sound. test/sound.mjs plays the built page in Chromium, and measures its pitch and level. test/playback.mjs does that for takes, up to the longest. test/no_sound.mjs takes the sound away in four ways. Nobody has judged it by ear yet, and test/pen.mjs uses Chromium's simulated pen.
 
 To run all the checks, use `stet prove --thorough` and `stet test --thorough --scripts`.
 
 ## The code
 
-In site/src, rules/ and physics/ are plain functions, state/ has the vars and tasks, and views/ draws them. Start with rules/tone.stet and physics/waveguide.stet.
+In site/src, rules/ and physics/ are plain functions, state/ has the vars and tasks, and views/ draws them. Start with rules/tone.stet and physics/waveguide.stet. A take goes from physics/booth.stet to rules/takes.stet.
 
-The page uses Stet's look, icons and dialogs. It leaves out widgets/shortcuts, which reports a press but not how long a key is held, and widgets/tabs for the lessons, which would take the arrow keys from the bow.
+The page uses Stet's look, icons and dialogs. It leaves out widgets/shortcuts, which reports a press but not how long a key is held, and widgets/tabs for the lessons, which would take the arrow keys from the bow. The take's strip is a slider of its own, since widgets/range_slider has two thumbs, and widgets/list_keys moves among items and not through time.

@@ -13,7 +13,7 @@ const faults = {
 
 // This runs in the page.
 function readPage() {
-  const parts = document.querySelectorAll(".masthead :is(button, .badge), .for-mouse, .headline, [role=alert]")
+  const parts = document.querySelectorAll(".masthead :is(button, .badge), .for-mouse, .playback-sign, .headline, [role=alert]")
   return [...parts].map(part => part.textContent).filter(Boolean).join("|")
 }
 
@@ -36,8 +36,12 @@ for (const [fault, source] of Object.entries(faults)) {
     await expect("Help|Mute|← Press on the cello and drag →|Bow lifted")
     await arrow("keyDown")
     await expect("Help|No sound here|Clean")
+    await sleep(800)
     await arrow("keyUp")
     await expect("Help|No sound here|Bow lifted")
-    console.log(`ok: with ${fault}, the page says so and goes on judging`)
+    await send("Runtime.evaluate", { expression: `document.querySelector(".review header button").click()` })
+    await expect("Help|No sound here|Playback of your take|Clean")
+    await expect("Help|No sound here|Bow lifted")
+    console.log(`ok: with ${fault}, the page says so, goes on judging and plays a take silently`)
   })
 }
