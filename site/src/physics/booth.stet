@@ -1,5 +1,5 @@
 // A cello with a microphone on its bridge. Bowing a take again might not give the same tone, so
-// the sound itself is kept, along with the slips that made it.
+// the sound itself is kept, along with the string and the slips that made it.
 import ../rules/bow { Bow }
 import ../rules/moment { Moment, Pose }
 import ../rules/slips { sample_rate }
@@ -40,6 +40,8 @@ pub fn Booth.collect(edit self) -> Moment? {
     heard.stretch == @cello.stretch and identical(heard.sound, old @sound)
   }
 
+  claim if result is some(heard) { identical(heard.string, @cello.bowed_string()) }
+
   // A verdict goes with the note that its slips were timed for, and the stroke that drove them.
   claim if result is some(heard) and heard.tone is not none {
     heard.bowing?.note == @cello.gesture.hand.note()
@@ -53,5 +55,5 @@ pub fn Booth.collect(edit self) -> Moment? {
   }
 
   pose = Pose { hand: gesture.hand, bow: @bow, has_vibrato: gesture.has_vibrato }
-  Moment(pose, @cello.stretch, sound)
+  Moment(pose, @cello.bowed_string(), @cello.stretch, sound)
 }

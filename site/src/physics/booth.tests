@@ -22,6 +22,17 @@ test "the moments hold the very sound that a cello makes, once each" {
   expect sound == sustain(edit plain, bowing(open_d, good_stroke), 50)
 }
 
+test "a moment keeps the bowed string as it stood, whatever is played next" {
+  g = Note { string: :g, stop: 2 }
+  var booth = Booth(), plain = Cello()
+  draw(edit booth, g)
+  heard = booth.collect()
+  draw(edit booth, g)
+  sustain(edit plain, bowing(g, good_stroke), 10)
+  expect heard?.string == plain.report().string
+  expect booth.collect()?.string != heard?.string
+}
+
 test "a new note doesn't inherit the last one's verdict" {
   var booth = Booth()
   for _ in 0..5 { draw(edit booth, open_d) }

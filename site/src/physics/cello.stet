@@ -155,17 +155,17 @@ pub fn Cello.report(self) -> Report {
   claim is_timed_for(result.stretch, result.note)
   claim result.performer == @gesture.performer and result.count_number == @count_number
 
-  note = @gesture.hand.note()
-  string = @voices[Int(note.string)].string
   Report {
     performer: @gesture.performer,
-    note,
-    string,
+    note: @gesture.hand.note(),
+    string: @bowed_string(),
     stretch: @stretch,
     count_number: @count_number,
     samples_played: @samples_played,
   }
 }
+
+pub fn Cello.bowed_string(self) -> Waveguide { @voices[Int(@gesture.hand.bowed_string)].string }
 
 fn Cello.stroke_on(self, string: CelloString) -> Stroke? {
   if string == @gesture.hand.bowed_string { @gesture.stroke } else { none }

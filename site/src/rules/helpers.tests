@@ -1,3 +1,4 @@
+import ../physics/waveguide { Waveguide }
 import ./bow { Bow }
 import ./hand { Finger, Hand }
 import ./moment { Direction, Moment, Pose }
@@ -37,7 +38,7 @@ fn moment_of(held: Bow, stop: Stop, stretch: Stretch, milliseconds: Int) -> Mome
   var fingers = Hand()
   fingers.press(Finger { note: Note { string: :d, stop }, holder: :keyboard })
   pose = Pose { hand: fingers, bow: held, has_vibrato: false }
-  Moment(pose, stretch, List.filled(48 * milliseconds, F32(0.0)))
+  Moment(pose, Waveguide(400.0), stretch, List.filled(48 * milliseconds, F32(0.0)))
 }
 
 // These are in the order of the tones.

@@ -1,4 +1,5 @@
 // One frame's worth of playing: what the hands did, the sound that it made, and its verdict.
+import ../physics/waveguide { Waveguide }
 import ./bow { Bow }
 import ./hand { Hand }
 import ./notes { Note }
@@ -13,7 +14,8 @@ pub data Bowing { note: Note, direction: Direction }
 
 pub type Moment {
   pub readonly pose: Pose,
-  // The count of slips, as it stood at the end of this sound.
+  // The bowed string and its count of slips, as they stood at the end of this sound.
+  pub readonly string: Waveguide,
   pub readonly stretch: Stretch,
   pub readonly sound: List<F32>,
   // These two are worked out once, since a whole take is read again in each frame.
@@ -26,11 +28,11 @@ pub type Moment {
   // Every verdict has a note to belong to.
   claim @tone is none or @bowing is not none
 
-pub fn Moment.new(take pose: Pose, take stretch: Stretch, take sound: List<F32>) -> Moment {
+pub fn Moment.new(take pose: Pose, take string: Waveguide, take stretch: Stretch, take sound: List<F32>) -> Moment {
   proved require sound.size > 0
   proved require pose.bow.stroke() is not none or stretch.is_empty()
 
-  Moment { bowing: bowing_of(pose), tone: judge(stretch), pose, stretch, sound }
+  Moment { bowing: bowing_of(pose), tone: judge(stretch), pose, string, stretch, sound }
 }
 
 fn bowing_of(pose: Pose) -> Bowing? {
@@ -54,9 +56,10 @@ pub fn Moment.drop_start(edit self, samples: Int) {
   @sound.remove_range(0, samples)
 }
 
-// The hands, the slips and the verdict are the same, though some of the sound may be gone.
+// The hands, the string, the slips and the verdict are the same, though some of the sound may be gone.
 pub spec fn Moment.is_part_of(self, whole: Moment) -> Bool {
   @pose == whole.pose
+    and identical(@string, whole.string)
     and @stretch == whole.stretch
     and @bowing == whole.bowing
     and @tone == whole.tone
