@@ -16,6 +16,8 @@ pub type Film {
 }
 
 pub fn Film.new(take first: Waveguide) -> Film {
+  // In a note's first moments, the string still has some of the last note's finger and bow.
+  while first.is_gliding() { first.step() }
   period = first.contact.period.to_int() else panic("a note's period is finite")
   _ = run_to_slip(edit first, least: 0, most: 8 * period)
   var rehearsal = copy first

@@ -1,6 +1,6 @@
-import ../rules/bow { Stroke }
-import ../rules/notes { Note }
-import ./helpers { bowed, good_stroke, open_d }
+import ../rules/bow { Distance, Stroke }
+import ../rules/notes { Note, Stop }
+import ./helpers { bowed, bowing, good_stroke, open_d }
 
 test "a film shows one vibration in two seconds, with the slips that were counted" {
   (pressure, expected) = each((60, 1), (15, 3))
@@ -17,6 +17,19 @@ test "a film shows one vibration in two seconds, with the slips that were counte
 
   expect slips == expected
   expect 196 <= frames <= 202
+}
+
+test "a film of a note's first instant has its own finger and bow, and not the last note's" {
+  (stop, velocity, distance) = each((0, 250, 60), (4, -30, 60), (4, 250, 25))
+  var cello = bowed(Note { string: :d, stop: 4 }, good_stroke), block = List.filled(128, F32(0.0))
+  note = Note { string: :d, stop: Stop(stop) }
+  cello.play(bowing(note, Stroke { ..good_stroke, velocity, distance: Distance(distance) }))
+  cello.fill(edit block)
+
+  string = Film(cello.bowed_string()).string
+  expect string.sounding_length().is_near(open_d.hertz() / note.hertz(), 0.005)
+  expect (string.contact.velocity > 0.0) == (velocity > 0)
+  expect (690.0 * string.point_under_bow().along).is_near(F64(distance), 1.5)
 }
 
 test "a singing string swings as far as Helmholtz said it would" {

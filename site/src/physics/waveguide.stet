@@ -51,6 +51,13 @@ pub fn Waveguide.new(open_period: F64) -> Waveguide {
 
 pub fn Waveguide.is_slipping(self) -> Bool { @sliding_speed != 0.0 }
 
+// Whether the finger or the bow is visibly short of where it's going. Vibrato never lags this far.
+pub fn Waveguide.is_gliding(self) -> Bool {
+  (@target.period - @contact.period).abs() > 0.005 * @open_period
+    or (@target.place - @contact.place).abs() > 0.002
+    or @target.velocity * @contact.velocity < 0.0
+}
+
 pub fn Waveguide.force_on_bridge(self) -> F64 { @bridge_side.at_end }
 
 pub fn Waveguide.step(edit self) {
