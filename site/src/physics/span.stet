@@ -39,13 +39,43 @@ fn Span.sent_ago(self, samples: F64) -> F64 {
 // sum of the waves that have passed the point on their way out, and haven't yet come back to it.
 pub fn Span.displacement(self, round_trip: F64, along: F64) -> F64 {
   outward = along * round_trip / 2.0
-  homeward = round_trip - outward
+  @sent_between(outward, round_trip - outward)
+}
+
+// The same at even steps from the bow to the far end. Each point adds to the sum of the one beyond
+// it, which is quick enough to make a new film in every frame of a drag along the strip.
+pub fn Span.displacements(self, round_trip: F64, steps: Size) -> List<F64> {
+  step = round_trip / 2.0 / F64(steps)
+  var sums = List.filled(steps + 1, 0.0)
+  for i in reverse 0..steps {
+    outward = F64(i) * step
+    homeward = round_trip - outward
+    sums[i] = sums[i + 1]
+      + @sent_between(outward, outward + step)
+      + @sent_between(homeward - step, homeward)
+  }
+
+  sums
+}
+
+// The sum of the waves that were sent between these many samples ago.
+fn Span.sent_between(self, newest: F64, oldest: F64) -> F64 {
   var total = 0.0
-  for age in outward.floor().to_int_clamped(0, capacity)..homeward.ceil()
-      .to_int_clamped(0, capacity) {
-    overlap = min(F64(age + 1), homeward) - max(F64(age), outward)
+  for age in newest.floor().to_int_clamped(0, capacity)..oldest.ceil().to_int_clamped(0, capacity) {
+    overlap = min(F64(age + 1), oldest) - max(F64(age), newest)
     total += @sent[(@next + capacity - age - 1) % capacity] * overlap
   }
 
   total
+}
+
+test "a whole span's displacements are those of its points, one by one" {
+  (round_trip, steps) = (each(7.9, 26.0, 707.3), each(6, 60))
+  var side = Span(1.0)
+  for i in 0..1_500 { side.send(F64(i * i % 17) - 7.5) }
+  sums = side.displacements(round_trip, steps)
+  expect sums.size == steps + 1
+  for i, sum in sums {
+    expect sum.is_near(side.displacement(round_trip, F64(i) / F64(steps)), 1e-9)
+  }
 }

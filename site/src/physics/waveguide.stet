@@ -112,21 +112,17 @@ pub fn Waveguide.sounding_length(self) -> F64 { @contact.period / @open_period }
 // The string's outline, from the bridge to the finger.
 pub fn Waveguide.shape(self) -> List<Point> {
   bow = @point_under_bow()
-  to_bow = List.filled_by(6, i => {
-    share = F64(i) / 6.0
-    Point {
-      along: bow.along * share,
-      aside: @bridge_side.displacement(@bridge_trip(), 1.0 - share),
-    }
-  })
+  near = @bridge_side.displacements(@bridge_trip(), 6)
+  to_bow = List.filled_by(6, i => Point { along: bow.along * F64(i) / 6.0, aside: near[6 - i] })
 
   // The finger's side loses its steady sideways pull along with its waves, so that's put back.
-  lost = bow.aside - @finger_side.displacement(@finger_trip(), 0.0)
+  far = @finger_side.displacements(@finger_trip(), 60)
+  lost = bow.aside - far[0]
   to_finger = List.filled_by(61, i => {
     share = F64(i) / 60.0
     Point {
       along: bow.along + (@sounding_length() - bow.along) * share,
-      aside: @finger_side.displacement(@finger_trip(), share) + lost * (1.0 - share),
+      aside: far[i] + lost * (1.0 - share),
     }
   })
 

@@ -28,7 +28,12 @@ pub type Moment {
   // Every verdict has a note to belong to.
   claim @tone is none or @bowing is not none
 
-pub fn Moment.new(take pose: Pose, take string: Waveguide, take stretch: Stretch, take sound: List<F32>) -> Moment {
+pub fn Moment.new(
+  take pose: Pose,
+  take string: Waveguide,
+  take stretch: Stretch,
+  take sound: List<F32>,
+) -> Moment {
   proved require sound.size > 0
   proved require pose.bow.stroke() is not none or stretch.is_empty()
 
@@ -56,7 +61,8 @@ pub fn Moment.drop_start(edit self, samples: Int) {
   @sound.remove_range(0, samples)
 }
 
-// The hands, the string, the slips and the verdict are the same, though some of the sound may be gone.
+// The hands, the string, the slips and the verdict are the same, though some of the sound may be
+// gone.
 pub spec fn Moment.is_part_of(self, whole: Moment) -> Bool {
   @pose == whole.pose
     and identical(@string, whole.string)
