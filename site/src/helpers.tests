@@ -40,10 +40,10 @@ pub fn open_with_whole_bow() -> BrowserTab {
   tab
 }
 
-// Clicks a time on a strip that spans six seconds.
-pub fn pick(tab: BrowserTab, seconds: F64) {
+// Clicks a time on a strip that spans so many seconds.
+pub fn pick(tab: BrowserTab, seconds: F64, span: F64 = 6.0) {
   strip = css(".strip")
-  tab.point_at(strip, tab.bounding_box(strip).width * seconds / 6.0, 20.0)
+  tab.point_at(strip, tab.bounding_box(strip).width * seconds / span, 20.0)
   tab.pointer_down()
   tab.pointer_up()
 }

@@ -3,11 +3,12 @@
 
 // This is more than the longest round trip, which is 734 samples on the open C string.
 const capacity = 1024
+type Slot = Int where 0 <= it < capacity
 
 pub type Span {
   // The speeds of the waves that have left the bow, as a ring.
   sent: List<F64>,
-  next: Int = 0,
+  next: Slot = 0,
   // How many samples the far end smears a sharp corner over.
   rounding: F64,
   // The wave that's now pushing on the far end.

@@ -17,7 +17,7 @@ table words_for(advice: Advice?) -> Str {
   none              => "it sang"
 }
 
-fn seconds_of(samples: Int) -> Text { "{(F64(samples) / F64(sample_rate)).to_fixed(1)} s" }
+pub fn seconds_of(samples: Int) -> Text { "{(F64(samples) / F64(sample_rate)).to_fixed(1)} s" }
 
 fn drop_pick() {
   recording.drop_pick()

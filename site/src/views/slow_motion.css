@@ -1,5 +1,8 @@
 .slow-motion h2 { white-space: nowrap; }
-.subject { text-align: end; }
+
+/* A label that needs two lines spills into the margins, so that it moves nothing. */
+.subject { display: flex; align-items: center; align-self: center; height: 1em; line-height: 1; text-align: end; text-wrap: balance; }
+
 svg { border-radius: 8px; background: var(--well); }
 polyline { fill: none; stroke: var(--tone); stroke-linejoin: round; }
 text { fill: var(--faint); font-size: 11px; }

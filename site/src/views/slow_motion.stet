@@ -1,9 +1,11 @@
 // The whole string, with the nut on the left as it is on the fingerboard.
+import ../physics/camera { Subject }
 import ../physics/cello { Performer }
 import ../physics/film { seconds_per_vibration }
 import ../physics/waveguide { Point }
 import ../rules/tone { Tone }
 import ../state/projector
+import ./review { seconds_of }
 
 const nut_x = 14.0
 const bridge_x = 338.0
@@ -15,10 +17,17 @@ table possessive_of(performer: Performer) -> Str {
   :teacher => "Teacher’s"
 }
 
-table caption_for(tone: Tone) -> Str {
-  :clean   => "One kink runs round the string, and knocks it free of the hair once on each lap."
-  :whistle => "The hair can’t hold on for a whole lap, so the string slips early and the kink splits up."
-  :crunch  => "The hair holds on when the kink comes back, and drags the string until it tears free."
+table caption_for(tone: Tone?) -> Str {
+  some(:clean)   => "One kink runs round the string, and knocks it free of the hair once on each lap."
+  some(:whistle) => "The hair can’t hold on for a whole lap, so the string slips early and the kink splits up."
+  some(:crunch)  => "The hair holds on when the kink comes back, and drags the string until it tears free."
+  none           => "There’s no verdict here. The slips have to keep a pattern for a moment to be judged."
+}
+
+fn label_of(subject: Subject, time: Size?) -> Text {
+  when = time.map(samples => " at {seconds_of(samples)}") else ""
+  slowing = (subject.note.hertz() * seconds_per_vibration).to_fixed(0)
+  "{possessive_of(subject.performer)} {subject.note.name()}{when}, {slowing} times slower"
 }
 
 fn x_of(along: F64) -> F64 { (bridge_x - along * (bridge_x - nut_x)).round_to(1) }
@@ -32,15 +41,16 @@ fn points_of(shape: [Point], swing: F64) -> Text {
 }
 
 pub view SlowMotion() {
-  live tone = projector.subject?.tone else Tone.clean
+  live subject = projector.shot.subject
+  live time = projector.shot.time
+  live tone: Tone? = if @subject is some(subject) { subject.tone } else { :clean }
 
-  <section class="panel slow-motion" data-tone={@tone.name}>
+  <section class="panel slow-motion" data-tone={@tone?.name}>
     <header>
       <h2>"In slow motion"</h2>
       <p class="subject">
-        if projector.subject is some(subject) {
-          slowing = (subject.note.hertz() * seconds_per_vibration).to_fixed(0)
-          "{possessive_of(subject.performer)} {subject.note.name()}, {slowing} times slower"
+        if @subject is some(subject) {
+          {label_of(subject, @time)}
         } else {
           "An example, until you play"
         }
@@ -55,16 +65,16 @@ pub view SlowMotion() {
 }
 
 view Outlines() {
-  live outlines = projector.film.outlines
-  live swing = projector.film.widest_swing
+  live outlines = projector.shot.film.outlines
+  live swing = projector.shot.film.widest_swing
   live lines = @outlines.map(shape => points_of(shape, @swing))
 
   for i, line in @lines key i { <polyline class="outline" points={line}/> }
 }
 
 view MovingString() {
-  live string = projector.film.string
-  live swing = projector.film.widest_swing
+  live string = projector.shot.film.string
+  live swing = projector.shot.film.widest_swing
   live finger_x = x_of(@string.sounding_length())
   live bow = @string.point_under_bow()
   live bow_x = x_of(@bow.along)

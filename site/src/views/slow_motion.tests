@@ -1,6 +1,6 @@
-import test_tabs { css, open_tab, wait }
+import test_tabs { BrowserTab, css, open_tab, wait }
 
-import ../helpers { number_of, text_of }
+import ../helpers { number_of, open_with_whole_bow, stroke, text_of }
 
 with test_tabs
 
@@ -60,4 +60,33 @@ test "the film is named for whoever played last, as the bow changes hands on one
     expect text_of(tab, ".subject") == "{owner} D3, 294 times slower"
     if owner == "Your" { tab.key_up("right") }
   }
+}
+
+test "a long label, with or without a verdict, moves nothing on a laptop or a phone" {
+  set_time_limit(3m)
+  tab = open_with_whole_bow()
+  tab.set_frame_rate(10)
+  tab.key_down("7")
+  for arrow in ["right", "left", "right", "left", "right", "left"] { stroke(tab, arrow, 2s) }
+  for (width, height) in [(1366, 768), (390, 844), (360, 740), (320, 640)] {
+    tab.resize(width, height)
+    before = places_in(tab)
+    for (key, label) in [("home", "0.0"), ("end", "12.2")] {
+      tab.press_in(css(".strip"), key)
+      wait(100ms)
+      expect text_of(tab, ".subject") == "Your E♭4 at {label} s, 622 times slower"
+      expect places_in(tab) == before
+      expect not tab.overflows_horizontally(css("html, .panel"))
+    }
+
+    tab.press("escape")
+    wait(100ms)
+  }
+}
+
+// The panel's height, and how far down it each part is. A phone scrolls to the strip for a pick.
+fn places_in(tab: BrowserTab) -> List<F64> {
+  panel = tab.bounding_box(css(".slow-motion"))
+  parts = tab.bounding_boxes(css(".slow-motion :is(h2, svg, .caption)"))
+  parts.map(part => part.y - panel.y) + [panel.width, panel.height]
 }
