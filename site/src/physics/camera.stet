@@ -12,7 +12,8 @@ import ./waveguide { Waveguide }
 // and the scrape at the end of a stroke doesn't replace the stroke.
 const steady_time = 250_000
 
-pub data Subject { performer: Performer, note: Note, tone: Tone? }
+// In playback, the time that a note began tells it from the same note played again.
+pub data Subject { performer: Performer, note: Note, tone: Tone?, start: Size? = none }
 
 // The example has no subject, and only a shot from a take has a time.
 pub data Shot { film: Film, subject: Subject? = none, time: Size? = none }

@@ -3,14 +3,30 @@ import ../physics/camera { Camera, Shot, Subject, subject_of }
 import ../physics/cello { Cello, Gesture, Report }
 import ../physics/film { Film }
 import ../rules/bow { FrameTime, Stroke }
+import ../rules/picking { start_of_note }
 import ../rules/slips { sample_rate }
 import ../rules/tone { judge }
+import ./playback
+import ./player
+import ./practice
 import ./recording
+import ./survey
 
+// This is only ever shown live playing, so its film is still there after a pick or playback.
 var latest = Camera(Shot { film: example_film() })
 var picked: Shot? = none
 
-pub live shot = @picked else @latest.shot
+// This follows playback or the teacher, for as long as either plays.
+var guest: Camera? = none
+
+pub live shot = @guest?.shot else @picked else @latest.shot
+
+// It begins with the picture that's showing, so no older film flashes up before its first cut.
+task follow_guests {
+  restart on playback.is_playing, player.is_watching
+
+  @guest = if playback.is_playing or player.is_watching { Camera(@shot) } else { none }
+}
 
 fn example_film() -> Film {
   var cello = Cello(), block = List.filled(sample_rate / 2, F32(0.0))
@@ -20,9 +36,28 @@ fn example_film() -> Film {
 }
 
 pub fn advance(report: Report, elapsed: FrameTime) {
+  // Watching changes no take, setting, mark or lesson.
+  claim identical(recording.recorder, old recording.recorder)
+  claim player.bow == old player.bow and player.hand == old player.hand
+  claim player.has_vibrato == old player.has_vibrato and practice.attempt == old practice.attempt
+  claim survey.observe never called and survey.clear never called
+
   sounding = Subject { performer: report.performer, note: report.note, tone: judge(report.stretch) }
   @latest.follow(sounding, report.string, none, elapsed)
+  if playback.position is some(time) {
+    follow_take(time, elapsed)
+  } else if edit @guest is some(guest) {
+    guest.follow(sounding, report.string, none, elapsed)
+  }
+
   follow_pick(elapsed)
+}
+
+fn follow_take(time: Size, elapsed: FrameTime) {
+  heard = playback.heard else return
+  start = start_of_note(recording.recorder.kept.moments, time)
+  sounding = subject_of(heard).map(subject => Subject { ..subject, start })
+  if edit @guest is some(guest) { guest.follow(sounding, heard.string, time, elapsed) }
 }
 
 // A drag can pick several times in a frame, and only the last is worth filming.

@@ -114,3 +114,73 @@ test "a pick in a full take goes by the thirty seconds that are kept" {
   expect film_of(tab) == "Your F♯3 at 1.0 s, 370 times slower|clean|up"
   expect tab.count(css(".finger")) == 1
 }
+
+// Each film that shows in so long, in turn.
+fn films_for(tab: BrowserTab, time: Duration) -> List<Text> {
+  var films: List<Text> = [film_of(tab)]
+  for _ in 0..time.ms() / 100 {
+    wait(100ms)
+    film = film_of(tab)
+    if films.last() != film { films.push(film) }
+  }
+
+  films
+}
+
+test "playback shows each note in turn, and then the pick again, or else the live film" {
+  set_time_limit(4m)
+  tab = play_three_tones()
+  expect film_at(tab, 0.8) == picked_d
+  tab.click("Hear it again")
+
+  // The verdicts begin at 0.15, 2.1 and 4.1 seconds, so the last two cuts fall between tenths.
+  expect films_for(tab, 6300ms) == [
+    picked_d,
+    "Your D3 at 0.4 s, 294 times slower|clean|down",
+    "Your A3 at 2.4 s, 440 times slower|whistle|up",
+    "Your G2 at 4.3 s, 196 times slower|crunch|down",
+    picked_d,
+  ]
+
+  // A pick that's made meanwhile waits its turn.
+  tab.click("Hear it again")
+  wait(600ms)
+  expect film_at(tab, 2.5) == "Your D3 at 0.4 s, 294 times slower|clean|down"
+  tab.click("Stop")
+  expect film_of(tab) == picked_a
+  tab.click("Hear it again")
+  wait(600ms)
+  tab.click("Drop the pick")
+  expect films_for(tab, 100ms) == ["Your A3 at 2.4 s, 440 times slower|whistle|up"]
+  tab.click("Stop")
+  expect film_of(tab) == live_g
+}
+
+test "in playback a repeated note cuts in, and one that's too short doesn't" {
+  set_time_limit(3m)
+  tab = open_with_whole_bow()
+  for (arrow, time) in [("right", 950ms), ("right", 950ms), ("left", 300ms)] {
+    stroke(tab, arrow, time)
+  }
+
+  tab.click("Hear it again")
+  expect films_for(tab, 2500ms)
+    == ["", " at 0.4 s", " at 1.4 s", ""].map(time => "Your D3{time}, 294 times slower|clean|down")
+}
+
+test "the teacher takes over from a pick, which then comes back" {
+  set_time_limit(4m)
+  tab = play_three_tones()
+  teachers = "Teacher’s D3, 294 times slower|clean|down"
+  expect film_at(tab, 2.5) == picked_a
+  tab.click("Show me")
+  expect films_for(tab, 2500ms) == [picked_a, teachers, picked_a]
+  tab.click("Show me")
+  wait(1s)
+  tab.click("Hear it again")
+  expect films_for(tab, 600ms) == [teachers, "Your A3 at 2.4 s, 440 times slower|whistle|up"]
+
+  // The teacher's is now the latest live film.
+  tab.click("Stop")
+  expect film_at(tab, 1.5) == teachers
+}
