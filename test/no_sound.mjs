@@ -17,15 +17,20 @@ function readPage() {
   return [...parts].map(part => part.textContent).filter(Boolean).join("|")
 }
 
+// So does this.
+function readFilm() {
+  return document.querySelector(".subject").textContent
+}
+
 for (const [fault, source] of Object.entries(faults)) {
   await withTab(process.env.SITE, async (url, send) => {
     const arrow = type => send("Input.dispatchKeyEvent", { type, code: "ArrowRight", key: "ArrowRight" })
 
-    async function expect(wanted) {
+    async function expect(wanted, read = readPage) {
       let reading
       for (let tries = 0; reading !== wanted && tries < 250; tries++) {
         await sleep(100)
-        reading = (await send("Runtime.evaluate", { expression: `(${readPage})()` })).result.value
+        reading = (await send("Runtime.evaluate", { expression: `(${read})()` })).result.value
       }
       assert.equal(`${fault}: ${reading}`, `${fault}: ${wanted}`)
     }
@@ -42,6 +47,9 @@ for (const [fault, source] of Object.entries(faults)) {
     await send("Runtime.evaluate", { expression: `document.querySelector(".review header button").click()` })
     await expect("Help|No sound here|Playback of your take|Clean")
     await expect("Help|No sound here|Bow lifted")
-    console.log(`ok: with ${fault}, the page says so, goes on judging and plays a take silently`)
+    await send("Runtime.evaluate", { expression: `document.querySelector(".strip").focus()` })
+    for (let step = 0; step < 5; step++) await arrow("keyDown")
+    await expect("Your D3 at 0.5 s, 294 times slower", readFilm)
+    console.log(`ok: with ${fault}, the page says so, goes on judging, and plays and films a take silently`)
   })
 }

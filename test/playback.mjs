@@ -5,6 +5,11 @@ import { setTimeout as sleep } from "node:timers/promises"
 import { withTab } from "./support/chromium.mjs"
 import { addMicrophone } from "./support/microphone.mjs"
 
+// This runs in the page.
+function readFilm() {
+  return `${document.querySelector(".subject")?.textContent}|${document.querySelector(".slow-motion")?.dataset.tone}`
+}
+
 await withTab(process.env.SITE, async (url, send) => {
   const key = (type, code) => send("Input.dispatchKeyEvent", { type, code, key: code })
   const run = async expression =>
@@ -15,7 +20,7 @@ await withTab(process.env.SITE, async (url, send) => {
   async function expect(what, holds) {
     let heard
     for (const start = Date.now(); Date.now() - start < 25_000; await sleep(30)) {
-      heard = await run(`window.listen && { ...listen(), isPlayback: !!document.querySelector(".playhead") }`)
+      heard = await run(`window.listen && { ...listen(), isPlayback: !!document.querySelector(".playhead"), film: (${readFilm})() }`)
       if (heard && holds(heard)) return console.log(`ok: ${what}`, heard)
     }
     throw Error(`expected that ${what}, but heard ${JSON.stringify(heard)}`)
@@ -61,6 +66,11 @@ await withTab(process.env.SITE, async (url, send) => {
   await expect("playback ends, and rings away", ({ isPlayback, peak }) => !isPlayback && peak < 0.001)
   assert.equal(await texts(".duration, .summary, .bowed-note"), take)
 
+  await run(`document.querySelector(".strip").focus()`)
+  for (let step = 0; step < 7; step++) await key("keyDown", "ArrowRight")
+  await expect("a pick is filmed", ({ film }) => film === "Your D3 at 0.7 s, 294 times slower|clean")
+  await key("keyDown", "Escape")
+
   for (let step = 0; step < 9; step++) await key("keyDown", "ArrowUp")
   for (let turn = 0; turn < 16 || await texts(".duration") !== "30.0 s"; turn++) {
     assert(turn < 30, "the take reaches 30 seconds")
@@ -70,6 +80,7 @@ await withTab(process.env.SITE, async (url, send) => {
 
   await click("Hear it again")
   await expect("the longest take sings again", inPlayback(sings))
+  await expect("the slow motion follows it", inPlayback(({ film }) => /^Your D3 at [\d.]+ s, 294 times slower\|clean$/.test(film)))
   await click("Mute")
   await expect("Mute applies", inPlayback(singsSilently))
   await click("Unmute")
