@@ -50,11 +50,20 @@ await withTab(process.env.SITE, async (url, send) => {
   for (let step = 0; step < 9; step++) await key("keyDown", "ArrowDown").then(() => sleep(50))
   await sleep(800)
   await key("keyUp", "ArrowRight")
-  await sleep(2_000)
-  await key("keyDown", "ArrowLeft")
-  await expect("a fresh stroke whistles", whistles)
-  await sleep(700)
-  await key("keyUp", "ArrowLeft")
+
+  // By the luck of its first frames, a whistle may keep so much of its fundamental that `whistles`
+  // can't tell it from a clean note. So this bows until there's one that it can listen for again.
+  for (let turn = 0, timesHeard = 0; timesHeard < 4; turn++) {
+    assert(turn < 8, "a fresh stroke whistles")
+    const arrow = turn % 2 ? "ArrowRight" : "ArrowLeft"
+    await sleep(2_000)
+    await key("keyDown", arrow)
+    timesHeard = 0
+    for (const start = Date.now(); Date.now() - start < 1_000; await sleep(30)) {
+      if (whistles(await run("listen()"))) timesHeard++
+    }
+    await key("keyUp", arrow)
+  }
 
   await click("Hear it again")
   const take = await texts(".duration, .summary, .bowed-note")
