@@ -1,6 +1,6 @@
 # First Cello Bow
 
-Draw a bow across a simulated cello string that can sing, whistle or crunch, and see where the good tone lies. No real cello was recorded. The page works out the string sticking to the hair and slipping, 48,000 times a second, and you hear the same slips that it counts. It draws the string in slow motion, maps the combinations that have sung, and has nine short lessons, each of which it can play for you. It keeps what you just played as a take, to look at and hear again.
+Draw a bow across a simulated cello string that can sing, whistle or crunch, and see where the good tone lies. No real cello was recorded. The page works out the string sticking to the hair and slipping, 48,000 times a second, and you hear the same slips that it counts. It draws the string in slow motion, maps the combinations that have sung, and has nine short lessons, each of which it can play for you. It keeps what you just played as a take, to look at, hear again and see in slow motion.
 
 It's written in Stet, whose pages are experimental. It has only been tried in Chromium, and its sound needs https or localhost. Where it can't make sound, it says so and goes on judging in silence.
 
@@ -15,7 +15,7 @@ It's written in Stet, whose pages are experimental. It has only been tried in Ch
 | Distance | Drag lower to come nearer the bridge, or use the slider. |
 | Pressure | Use ↑ and ↓, the slider, or the wheel over the cello. A pen sets it by how hard you press. |
 | Notes | The rows that begin at Z, A, Q and 1 are the C, G, D and A strings. The first key is the open string, and each one after it is a semitone higher. You can also hold a note by touch, or click to pin a finger there until you click again, change strings or press "Show me". |
-| Your take | The strip shows each note, with → for a down-bow or ← for an up-bow, over its verdicts: solid for clean, dots for a whistle, crosses for a crunch and a thin line for none. A flag is where the bow ran out. Click or touch it to pick a moment. Or Tab to it, and use ← and → for a tenth of a second, with Shift for one frame, ↓ and ↑ for a note, or Home and End. Esc drops the pick, and gives the arrows back to the bow. "Hear it again" plays it. |
+| Your take | The strip shows each note, with → for a down-bow or ← for an up-bow, over its verdicts: solid for clean, dots for a whistle, crosses for a crunch and a thin line for none. A flag is where the bow ran out. Click or touch it to pick a moment, which the slow motion then shows. Or Tab to it, and use ← and → for a tenth of a second, with Shift for one frame, ↓ and ↑ for a note, or Home and End. Esc drops the pick, and gives the arrows back to the bow. "Hear it again" plays it. |
 
 ## The rules that it keeps
 
@@ -34,9 +34,9 @@ It's written in Stet, whose pages are experimental. It has only been tried in Ch
 13. **Looking at a take or hearing it never changes the take, marks the map or moves a lesson on.** Picking changes no setting either. A pick lasts until you drop it or the take changes. The arrows pick, and don't bow, only while the strip has the keyboard's focus, which a click or a touch doesn't give it.
 14. **Playback sounds as it did the first time.** It's the very sound that the strings made, and its last note rings on. It starts at the picked note, or at the next one if you picked a rest. The bow, fingers, gauges and verdict follow it, and the slow motion follows the take. "Stop", bowing, fingering or "Show me" ends it at once, and so does whatever lets go of the keys: Help, "Clear", the Command key or leaving the page. Your own pressure, distance and vibrato can't be changed while it plays. However it ends, they come back first, with your string and pinned finger. Mute applies, and with no sound it plays silently.
 15. **The slow motion follows the take,** and watching it changes no take, setting, mark or lesson.
-    - A picked moment of a note shows at once, labeled with the pick's time, and loops for as long as the pick lasts. One with no verdict gets no tone's color or caption.
+    - A picked moment of a note shows at once, labeled with the pick's time, and loops for as long as the pick lasts. It's the string as it stood then, run on under the same bow from its next slip. In a note's first instants, that waits for the finger and the bow to arrive. A moment with no verdict gets no tone's color or caption.
     - During playback, a new note or tone cuts in once its verdict has lasted a quarter of a second, labeled with the time that it was filmed at. A note is as in rule 11, so a repeated one cuts in too. During "Show me", the teacher cuts in.
-    - Until the first of those cuts, the picture stays. After it, even a new pick waits for playback or "Show me" to end.
+    - Until the first of those cuts, the picture stays as it was. A pick that's made during either shows when it ends.
     - Otherwise, with nothing picked or a rest picked, it shows the latest film of live playing, which may be the teacher's. Picks and playback never replace that film.
 
 All the strings and notes share one map, and pressure is scaled so that the strings answer alike. The map and the lessons that you've passed are kept in your browser.
@@ -77,6 +77,10 @@ Rules 7 to 9 have no claims of their own. For takes:
 12. **The summary.** Given how long each note had each verdict, the counts, the fault, its note and "nothing to correct" are just as rule 12 says. No note is blamed for a fault that it never had.
 13. **Hearing changes nothing.** No moment enters a take during playback, or while the teacher plays.
 14. **Playback.** Starting it leaves your pressure, distance and vibrato as they were, and your fingers too, unless the teacher had them.
+15. **The slow motion.**
+    - Each moment keeps the cello's bowed string as it stood. Every moment of a note, and no rest, has something to show: its own note, with just the verdict that its slips gave.
+    - When it follows playing, the note and tone that it names change exactly when another verdict has lasted a quarter of a second, and the time that it names was given along with them.
+    - Moving it on by a frame changes no take, setting, finger or progress in the lesson, and neither marks nor clears the map.
 
 A pen's force becomes the nearest percent of pressure, and at least 5%. A pen with no force gives none.
 
@@ -89,6 +93,7 @@ A pen's force becomes the nearest percent of pressure, and at least 5%. A pen wi
 - That a tune does move on, and that marks and passes are saved.
 - For a take: passing each moment on, ending it for "Show me", playback or three seconds in another tab, handing each note's moments to the summary, and marking where the bow ran out.
 - Picking, and that it changes nothing. Where playback starts, what follows it, what ends it, and that your settings stay as they were while it runs.
+- For the slow motion: choosing between the pick, playback, the teacher and the live film, giving each its string and time, and that a film has its moment's finger, bow and slips.
 - The words, the controls, the figures and the drawings, by page tests.
 - The sound. test/sound.mjs plays the built page in Chromium, and measures its pitch and level. test/playback.mjs does that for takes, up to the longest. test/no_sound.mjs takes the sound away in four ways. Nobody has judged it by ear yet, and test/pen.mjs uses Chromium's simulated pen.
 
@@ -96,6 +101,6 @@ To run all the checks, use `stet prove --thorough` and `stet test --thorough --s
 
 ## The code
 
-In site/src, rules/ and physics/ are plain functions, state/ has the vars and tasks, and views/ draws them. Start with rules/tone.stet and physics/waveguide.stet. A take goes from physics/booth.stet to rules/takes.stet.
+In site/src, rules/ and physics/ are plain functions, state/ has the vars and tasks, and views/ draws them. Start with rules/tone.stet and physics/waveguide.stet. A take goes from physics/booth.stet to rules/takes.stet, and state/projector.stet chooses its slow motion. Each moment keeps a copy of the string, which comes to about 30 MB for a full take at 60 frames a second.
 
 The page uses Stet's look, icons and dialogs. It leaves out widgets/shortcuts, which reports a press but not how long a key is held, and widgets/tabs for the lessons, which would take the arrow keys from the bow. The take's strip is a slider of its own, since widgets/range_slider has two thumbs, and widgets/list_keys moves among items and not through time.

@@ -76,5 +76,7 @@ view Takes() {
       "“Hear it again” plays from the note that you picked, or else from the start. It earns no "
       "marks, and your own settings come back when it ends."
     </dd>
+    <dt>"Watch"</dt>
+    <dd>"The slow motion follows the take: it shows the moment that you pick, or what you hear."</dd>
   </dl>
 }
