@@ -165,7 +165,11 @@ pub fn Cello.report(self) -> Report {
   }
 }
 
-pub fn Cello.bowed_string(self) -> Waveguide { @voices[Int(@gesture.hand.bowed_string)].string }
+pub fn Cello.bowed_string(self) -> Waveguide {
+  claim identical(result, @voices[Int(@gesture.hand.note().string)].string)
+
+  @voices[Int(@gesture.hand.bowed_string)].string
+}
 
 fn Cello.stroke_on(self, string: CelloString) -> Stroke? {
   if string == @gesture.hand.bowed_string { @gesture.stroke } else { none }

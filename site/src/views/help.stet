@@ -77,6 +77,8 @@ view Takes() {
       "marks, and your own settings come back when it ends."
     </dd>
     <dt>"Watch"</dt>
-    <dd>"The slow motion follows the take: it shows the moment that you pick, or what you hear."</dd>
+    <dd>
+      "The slow motion follows the take: it shows the moment that you pick, or what you hear."
+    </dd>
   </dl>
 }
