@@ -43,27 +43,29 @@ All the strings and notes share one map, and pressure is scaled so that the stri
 
 ## What's proved
 
-These hold for every input, in any call that returns. The numbers are those of the rules. The claims in site/src/app.stet and state/ also rely on Stet's experimental model of a page. No rule depends on a check at run time.
+These hold for every input, in any call that returns, and none depends on a check at run time. The numbers are those of the rules. No proof covers how the page reads your hands, how the string moves, or what you see and hear. The claims in site/src/app.stet and state/ also rely on Stet's experimental model of a page.
+
+Here, a *stroke* is the bow moving on the string, the *count* is the record of a note's recent slips, and a *moment* is one frame of a take.
 
 1. **Clean.**
    - A stretch is judged clean exactly when its slips keep the timing in rule 1.
    - The counter begins a new slip each time that a stuck string lets go, and only then. It forgets none that's still in the recent stretch, and keeps none once the slip after it is 0.15 seconds and a vibration old.
-   - A new note, a stop, a turn or a change of hands empties the count, and no other gesture does. It then grows no faster than the sound is made, and stays empty while there's no stroke.
-   - The count is always timed for the note that the fingers make on the bowed string. Vibrato aside, that string is told to play the same note.
+   - A new note, a stop, a turn or the bow passing between you and the teacher empties the count, and nothing else that the hands do will. It then grows no faster than the sound is made, and stays empty while there's no stroke.
+   - The count is always timed for the note that the fingers make on the bowed string. That string is told to play the same note if it's open, or if vibrato is off. Vibrato starts out on, and a fingered note's pitch is then only tested.
 2. **Whistle, crunch and advice.**
    - Each word is given exactly when rule 2 says, after 0.15 seconds of counting. A slip is extra if it comes within three quarters of a vibration of the last, and the hair hardly grips if one lasts over half. The first gap isn't called early, since the count may have begun partway through it.
    - A whistle always gets "press more", a crunch always gets "press less", and nothing else gets advice. Nobody is told to press more on a string that was held for over a vibration.
 3. **Fingers.** A string's note is its highest held finger, or the open string. The bow is on the newest finger's string.
 4. **Running out.**
-   - The bow stays on its hair, its speed is the hair that passed, and it has no speed outward at either end. A string is asked for its stroke's own speed and distance, and without one for no speed and no grip.
+   - The bow stays on its hair, its speed is the hair that passed, and it has no speed outward at either end. A bowed string is given the stroke's own speed and distance, and any other gets no speed and no grip. That it gets your pressure is only tested.
    - A bow has run out exactly when it's on the string, the hand's latest move took it to an end or pulled outward there, and it has stopped within 2 mm of that end. The pointer's moves count exactly when it has been 5 mm from where it landed, and a key's count at once.
    - After each frame of a millisecond or more, a bow that's drawn to an end is either still moving toward it at 2.5 cm/s or more, or has run out. It stays run out as time passes and as the hand pulls outward, and turning back ends that at once.
 5. **Landing.** Putting a lifted bow on the string doesn't change the hair left, which is the longer way.
 6. **The map and the lessons.**
    - A mark is earned exactly when every frame for 0.15 seconds has found the same tone and the same cell. That cell is the one for the stroke's speed, distance and pressure, and the page marks only what was earned.
    - Only a clean tone marks a cell as sung, and no later tone unmarks it. Until then it shows its latest fault, and marking one cell changes no other. "Clear" needs a yes.
-   - The teacher's gestures are labeled as the teacher's, and so is each count of them. The map and the lessons are given the tone of the latest count, with its note and the bow as it is now. They get no tone while the teacher or a take plays, from a count of the teacher's, or while the audio thread is taken to be stalled.
-   - A lesson only moves on for the tone that it asks for. A held tone has to be unbroken and near enough to the bridge, and a tune goes one clean note at a time, never twice in a row on the same count.
+   - The map and the lessons go by the tone and note of the latest count, and the bow as it is now. They get no tone from the teacher's slips, while the teacher or a take plays, or while the sound is taken to have stalled.
+   - A lesson only moves on for the tone that it asks for. A held tone has to be unbroken and near enough to the bridge, and a tune goes one clean note at a time, never twice in a row on the same count. The note needs the right pitch but may be on any string, even in "Cross the strings".
 
 Rules 7 to 9 have no claims of their own. For takes:
 
@@ -72,15 +74,15 @@ Rules 7 to 9 have no claims of their own. For takes:
     - It holds just the last 30 seconds of the moments that it was given, up to its last stroke, in order and each with its own verdict.
     - A rest never changes the moments that are shown, and a new take replaces them exactly when it gets its first verdict.
 11. **Its verdicts and notes.**
-    - Moments are only made by collecting them from a cello, and never for a gesture of the teacher's. Each one's verdict is judged from that cello's count, and goes with the note and the stroke that the count was for. A rest has no verdict.
+    - Every moment comes from the simulated cello, and never from the teacher's playing. Its verdict is judged from that cello's count, and goes with the note and the stroke that were counted. A rest has no verdict.
     - Each moment is in just one note or rest, and a new one begins exactly where the note or the bow's direction changes, or the bow starts or stops.
-12. **The summary.** Given how long each note had each verdict, the counts, the fault, its note and "nothing to correct" are just as rule 12 says. No note is blamed for a fault that it never had.
-13. **Hearing changes nothing.** No moment enters a take during playback, or while the teacher plays.
+12. **The summary.** Given how long each note had each verdict, the number that sang, the fault, its note and "nothing to correct" are just as rule 12 says. No note is blamed for a fault that it never had.
+13. **Hearing a take.** No moment enters a take during playback, or while the teacher plays. For the map and the lessons, see 6.
 14. **Playback.** Starting it leaves your pressure, distance and vibrato as they were, and your fingers too, unless the teacher had them.
 15. **The slow motion.**
-    - Each moment keeps the cello's bowed string as it stood. Every moment of a note, and no rest, has something to show: its own note, with just the verdict that its slips gave.
-    - When it follows playing, the note and tone that it names change exactly when another verdict has lasted a quarter of a second, and the time that it names was given along with them.
-    - Moving it on by a frame changes no take, setting, finger or progress in the lesson, and neither marks nor clears the map.
+    - Each moment keeps the bowed string as it stood. A moment of a note is named for its own note, with just the verdict that its slips gave, and a rest isn't shown. That doesn't cover the moving picture. The verdict is for the 0.15 seconds before, and the picture runs on after, so where the tone is changing they can disagree.
+    - When it follows playing, the note and tone that it names change exactly when new ones have lasted a quarter of a second. The time in its label changes with them.
+    - Moving it on by a frame doesn't change the take, the bow, the fingers, vibrato or the lesson's progress, and neither marks nor clears the map.
 
 A pen's force becomes the nearest percent of pressure, and at least 5%. A pen with no force gives none.
 
@@ -90,7 +92,7 @@ A pen's force becomes the nearest percent of pressure, and at least 5%. A pen wi
 - That the counter is told just when the bowed string slips, sample by sample. Each note's frequency, and that vibrato stays inside rule 1's leeway, are tested for all 32 notes.
 - Turning keys, touches, clicks and a pen into held fingers and moves of the bow. That includes where a press sets the bow down, which of several holders moves it, and how many pixels make 5 mm.
 - The work of each frame: passing on the gesture, the count and the time, noticing that the audio thread has stalled, and showing no verdict then.
-- That a tune does move on, and that marks and passes are saved.
+- That a tune does move on, that only a finished lesson counts as passed, and that marks and passes are saved.
 - For a take: passing each moment on, ending it for "Show me", playback or three seconds in another tab, handing each note's moments to the summary, and marking where the bow ran out.
 - Picking, and that it changes nothing. Where playback starts, what follows it, what ends it, and that your settings stay as they were while it runs.
 - For the slow motion: choosing between the pick, playback, the teacher and the live film, giving each its string and time, and that a film has its moment's finger, bow and slips.
