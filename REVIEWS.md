@@ -32,3 +32,37 @@ All but the last was on the built page in Chromium, with its audio thread.
 - In a test that isn't committed, 3,200 steady strokes over 16 notes, both key speeds, five distances and 20 pressures. By each stroke's commonest verdict, every combination sang at some pressure, and its crunches all lay above its clean tones and whistles.
 
 Nobody has judged the sound by ear, or tried another browser.
+
+## 2027-01-08, at 14b3be7
+
+A second look at the same code, where the first didn't go. One small bug, which needs a high-contrast theme. I saw no lost data, no panic and no verdict against the rules. The bug and the questions above are still open.
+
+### Bug: the take's strip shows no verdicts in a high-contrast theme
+
+- **Input.** Turn on forced colors, as Windows' contrast themes do (`Emulation.setEmulatedMedia` with `forced-colors: active`). Hover far left, and hold → for 1 second at 60%, ← for 1.4 seconds at 15%, and → for 1.5 seconds at 95%.
+- **Right answer.** The README says that the strip shows each note over its verdicts, "solid for clean, dots for a whistle, crosses for a crunch and a thin line for none", with a flag where the bow ran out. It does with the theme off.
+- **What it did.** It showed the three notes' names over nothing: no verdicts, no flag, and a legend of words with no swatches. The lesson's progress bar and the bars for speed and "Bow left" were gone too. That's so in both the dark and the light theme, and in the light one the map's "Slow", "Medium" and "Fast" are nearly white on white. The summary, a pick's text and the slow motion still work. Windows itself wasn't tried.
+
+### For the owner to decide
+
+Each of these was seen, and each is allowed by the rules or looks deliberate.
+
+1. **Crossing the cello with the mouse changes the distance, with no button down.** Let "Show me" finish "Make it sing", at 6.5 cm. Move the mouse straight from that button to the fingerboard, click E3, and hold →. The bow is now at 2.5 cm, so it whistles, and the teacher's distance (rule 9) is lost. Help and the README only say that *dragging* sets it.
+2. **The keys' labels are wrong on French and German keyboards.** Twinkle asks for Q, and a French keyboard's Q plays G2 in place of D3. It asks for Y, and a German keyboard's Y plays C2 in place of G3. The keys go by their places on purpose, but only a comment in the code says so.
+3. **With a very long audio buffer, a lesson that needs a held tone can't be passed.** I forced `latencyHint` to 0.16 and 0.17 seconds. Six clean strokes of 2.2 seconds gave "6 of 6 notes sang", but never passed "Make it sing", and in one run of three they marked nothing. The page gave no warning. Up to 0.15 seconds it passes. This is the README's gap for sound that's "taken to have stalled", and I don't know of a device with such a buffer.
+4. **The player can spoil the teacher's demonstration.** Press ↑ seven times during "Show me" on "Make it sing". The teacher crunches at 95%, as "Teacher’s D3", and leaves that pressure. The wheel changes it too. Playback locks these controls.
+5. **A phone that's held sideways can hardly be fingered and bowed at once.** At 844 by 390, the cello and the fingerboard span 590 pixels. The cello takes 347 of the screen's 390, and a swipe on it doesn't scroll.
+6. **Scrolling a phone with a swipe that begins on the strip picks a moment.** The pick stays, and takes over the slow motion.
+
+### What I tried
+
+All but the last was on the built page in Chromium, with its audio thread.
+
+- All nine lessons, played by keys from a fresh page, and then a reload. Each passed at the first try, and stayed passed.
+- Two windows that mark the map, pass lessons and clear the map in turn. Neither lost the other's work, or brought cleared marks back. Leaving in the middle of a stroke and coming back by Back left nothing stuck, and the sound returned.
+- Bowing after "Next", "Clear", Help and "Drop the pick" have moved the focus, and keys while Help is open. Drags with the whole page selected, and from the cello's edges. Bowing with one touch while another moves the pressure.
+- Seven minutes of unbroken playing, and then 60 playbacks. Memory stayed between 40 and 45 MB, and all 28 picks named the note under the pointer.
+- A full take at 30, 60 and 240 frames a second, with the frame clock replaced for 30 and 240. Bowing with the processor four and six times slower. Audio buffers from 10 to 170 ms, and eight more window sizes, up to 2560 by 1440.
+- In a test that isn't committed, 11,520 steady strokes at a pointer's speeds, from 3.5 to 130 cm/s, over 12 notes, six distances and 20 pressures. By each stroke's commonest verdict, no whistle lay at a higher pressure than a crunch, so the two kinds of advice never pointed apart.
+
+Still nobody has judged the sound by ear, or tried another browser or a real phone.
