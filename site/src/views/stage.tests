@@ -305,3 +305,25 @@ test "the bow is on the string for just as long as anything holds it" {
     expect tab.count(css(".lifted")) == 1
   }
 }
+
+test "the teacher's distance outlasts a trip across the cello, until a press sets another" {
+  set_time_limit(2m)
+  tab = open_tab("/")
+  tab.set_frame_rate(20)
+  tab.click("Show me")
+  wait(2200ms)
+  for y in [5.0, 100.0, 200.0, 300.0, 380.0] { tab.point_at(stage(), 230.0, y) }
+  tab.click("E3 on the D string")
+  expect text_of(tab, ".pressure b, .distance b") == "60%|6.5 cm"
+  for y in [5.0, 380.0, 181.0] {
+    tab.point_at(stage(), left_edge, y)
+    expect text_of(tab, ".distance b, .hair b") == "6.5 cm|60 cm"
+  }
+
+  stroke(tab, "right", 1s)
+  expect text_of(tab, ".summary") == "1 of 1 note sang. There’s nothing to correct."
+  tab.point_at(stage(), 300.0, 229.0)
+  expect text_of(tab, ".distance b, .hair b") == "6.5 cm|45 cm"
+  tab.pointer_down()
+  expect text_of(tab, ".distance b, .hair b") == "4.0 cm|45 cm"
+}
