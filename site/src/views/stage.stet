@@ -31,6 +31,11 @@ fn carry_bow_to(x: F64) {
 }
 
 fn follow(event: PointerEvent) {
+  // Only the pointer that's drawing the bow can set anything.
+  claim old player.driver == player.Driver.pointer(event.id)
+    or (player.bow.distance == old player.bow.distance
+      and player.bow.pressure == old player.bow.pressure)
+
   if player.held_pointer is some(:pointer(id)) and id != event.id { return }
   (x, y) = point_of(event)
   travel = x - @pointer_x

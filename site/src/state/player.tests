@@ -1,0 +1,74 @@
+// Uses the page at random, beside a plain account of who may set the pressure and the distance.
+import random { Rng }
+import test_tabs { BrowserTab, css, wait }
+
+import ../helpers { open_with_whole_bow, stage, text_of }
+
+with test_tabs
+
+type Act = move_mouse | mouse_button | arrow | finger | up_or_down | wheel | pressure_slider
+
+data Account {
+  pressure: Int = 60,
+  distance: Int = 60,
+  // How far from the bridge the mouse is.
+  mouse: Int = 60,
+  is_pressed: Bool = false,
+  has_arrow: Bool = false,
+}
+
+fn Account.gauges(self) -> Text { "{@pressure}%|{@distance / 10}.{@distance % 10} cm" }
+
+// A held arrow has the bow, and the mouse can't move it then.
+fn Account.follow_mouse(edit self) {
+  if @is_pressed and not @has_arrow { @distance = @mouse.clamp(25, 94) }
+}
+
+fn Account.set_pressure(edit self, pressure: Int) { @pressure = pressure.clamp(5, 100) }
+
+fn Account.perform(edit self, act: Act, tab: BrowserTab, edit rng: Rng) {
+  sign = if rng.chance(0.5) { 1 } else { -1 }
+  match act {
+    :move_mouse => {
+      @mouse = rng.between(0, 110)
+      tab.point_at(stage(), F64(rng.between(10, 890)), 325.0 - 2.4 * F64(@mouse))
+      @follow_mouse()
+    }
+    :mouse_button => {
+      if @is_pressed { tab.pointer_up() } else { tab.pointer_down() }
+      @is_pressed = not @is_pressed
+      @follow_mouse()
+    }
+    :arrow => {
+      if @has_arrow { tab.key_up("right") } else { tab.key_down("right") }
+      @has_arrow = not @has_arrow
+    }
+    :finger => tab.press("e")
+    :up_or_down => {
+      tab.press(if sign > 0 { "up" } else { "down" })
+      @set_pressure(@pressure + 5 * sign)
+    }
+    :wheel => if not @is_pressed {
+      tab.scroll_by(stage(), 0.0, F64(-60 * sign))
+      @set_pressure(@pressure + 3 * sign)
+      @perform(:move_mouse, tab, edit rng)
+    }
+    :pressure_slider => {
+      pressure = rng.between(5, 100)
+      tab.type("Pressure", "{pressure}")
+      @set_pressure(pressure)
+    }
+  }
+}
+
+test "the pressure and the distance change only when they're set" {
+  set_time_limit(3m)
+  var rng = random.new(each(1..=3)), account = Account {}
+  tab = open_with_whole_bow()
+  for _ in 0..120 {
+    act = rng.choice(Act.all) else panic("there are acts")
+    account.perform(act, tab, edit rng)
+    wait(50ms)
+    expect (act, text_of(tab, ".pressure b, .distance b")) == (act, account.gauges())
+  }
+}
