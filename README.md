@@ -12,7 +12,7 @@ It's written in Stet, whose pages are experimental. It has only been tried in Ch
 | | |
 |-|-|
 | Bow | Drag sideways on the cello. Or hold ← or →, with Shift for a slow bow. If several are held, the newest arrow moves it. There's 60 cm of hair, and then you have to turn back. |
-| Distance | Drag lower to come nearer the bridge, or use the slider. |
+| Distance | Press on the cello, or drag, lower to come nearer the bridge. Or use the slider. |
 | Pressure | Use ↑ and ↓, the slider, or the wheel over the cello. A pen sets it by how hard you press. |
 | Notes | The rows that begin at Z, A, Q and 1 are the C, G, D and A strings. The first key is the open string, and each one after it is a semitone higher. You can also hold a note by touch, or click to pin a finger there until you click again, change strings or press "Show me". |
 | Your take | The strip shows each note, with → for a down-bow or ← for an up-bow, over its verdicts: solid for clean, dots for a whistle, crosses for a crunch and a thin line for none. A flag is where the bow ran out. Click or touch it to pick a moment, which the slow motion then shows. Or Tab to it, and use ← and → for a tenth of a second, with Shift for one frame, ↓ and ↑ for a note, or Home and End. Esc drops the pick, and gives the arrows back to the bow. "Hear it again" plays it. |
@@ -38,6 +38,7 @@ It's written in Stet, whose pages are experimental. It has only been tried in Ch
     - During playback, a new note or tone cuts in once its verdict has lasted a quarter of a second, labeled with the time that it was filmed at. A note is as in rule 11, so a repeated one cuts in too. During "Show me", the teacher cuts in.
     - Until the first of those cuts, the picture stays as it was. A pick that's made during either shows when it ends.
     - Otherwise, with nothing picked or a rest picked, it shows the latest film of live playing, which may be the teacher's. Picks and playback never replace that film.
+16. **The pressure and distance change only when you set them, or the teacher does.** A pointer that isn't pressed changes neither, and nor does one that's pressed while an arrow key has the bow.
 
 All the strings and notes share one map, and pressure is scaled so that the strings answer alike. The map and the lessons that you've passed are kept in your browser.
 

@@ -3,7 +3,7 @@ import ../rules/bow { hair_length, heaviest, pressure_of_pen }
 import ../rules/notes { CelloString, Note }
 import ../state/engine
 import ../state/playback
-import ../state/player
+import ../state/player { Driver }
 import ../state/speaker
 import ./woodwork { bridge_y, center_x, stage_height, stage_width }
 
@@ -32,12 +32,12 @@ fn carry_bow_to(x: F64) {
 
 fn follow(event: PointerEvent) {
   // Only the pointer that's drawing the bow can set anything.
-  claim old player.driver == player.Driver.pointer(event.id)
+  claim old player.driver == Driver.pointer(event.id)
     or (player.bow.distance == old player.bow.distance
       and player.bow.pressure == old player.bow.pressure)
 
   if player.held_pointer is some(:pointer(id)) and id != event.id { return }
-  (x, y) = point_of(event)
+  x = point_of(event).0
   travel = x - @pointer_x
   @pointer_x = x
   match player.driver {
@@ -47,6 +47,12 @@ fn follow(event: PointerEvent) {
     else => return
   }
 
+  lean_on_bow(event)
+}
+
+fn lean_on_bow(event: PointerEvent) {
+  if player.driver != Driver.pointer(event.id) { return }
+  y = point_of(event).1
   player.set_distance(((bridge_y - y) / units_per_millimeter).round().to_int_clamped())
   if event.pen and pressure_of_pen(event.pressure) is some(pressure) {
     player.set_pressure(pressure)
@@ -63,6 +69,7 @@ fn land(event: PointerEvent) {
   playback.stop()
   follow(event)
   player.take_bow(:pointer(event.id))
+  lean_on_bow(event)
 }
 
 fn turn_wheel(event: PointerEvent) {
