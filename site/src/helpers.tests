@@ -23,6 +23,21 @@ pub fn drag(tab: BrowserTab, from: F64, to: F64, time: Duration, y: F64 = 181.0)
   }
 }
 
+// Clicks or touches the distance slider where its thumb would be for so many millimeters.
+pub fn press_distance_slider(tab: BrowserTab, distance: Int, is_touch: Bool = false) {
+  slider = "Distance from the bridge"
+  box = tab.bounding_box(slider)
+  (x, y) = (8.0 + (box.width - 16.0) * F64(distance - 25) / 69.0, box.height / 2.0)
+  if is_touch {
+    tab.finger_down(slider, x, y)
+    tab.finger_up()
+  } else {
+    tab.point_at(slider, x, y)
+    tab.pointer_down()
+    tab.pointer_up()
+  }
+}
+
 // Draws the bow with an arrow key, and then lifts it.
 pub fn stroke(tab: BrowserTab, arrow: Str, time: Duration) {
   tab.key_down(arrow)

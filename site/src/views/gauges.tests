@@ -1,6 +1,6 @@
 import test_tabs { BrowserTab, css, open_tab, wait }
 
-import ../helpers { stage, text_of }
+import ../helpers { press_distance_slider, stage, text_of }
 
 with test_tabs
 
@@ -44,6 +44,28 @@ test "the distance slider keeps its own up and down keys" {
   tab = open_tab("/")
   tab.press_in("Distance from the bridge", "up")
   expect text_of(tab, ".pressure b, .distance b") == "60%|6.1 cm"
+}
+
+test "up and down set the pressure after a click or a touch on the distance slider" {
+  set_time_limit(2m)
+  tab = open_tab("/")
+  press_distance_slider(tab, 60, is_touch: each(false, true))
+  for _ in 0..3 { tab.press("up") }
+  expect text_of(tab, ".pressure b, .distance b") == "75%|6.0 cm"
+  for y in [380.0, 200.0, 5.0] { tab.point_at(stage(), 330.0, y) }
+  tab.hover("Make it crunch")
+  expect text_of(tab, ".pressure b, .distance b") == "75%|6.0 cm"
+}
+
+test "up and down move the distance slider once Tab has reached it" {
+  set_time_limit(2m)
+  tab = open_tab("/")
+  for _ in 0..20 {
+    if not tab.is_focused("Distance from the bridge") { tab.press("tab") }
+  }
+
+  for _ in 0..3 { tab.press("up") }
+  expect text_of(tab, ".pressure b, .distance b") == "60%|6.3 cm"
 }
 
 test "doing as the page advises makes the string sing" {
