@@ -2,11 +2,20 @@
 import random { Rng }
 import test_tabs { BrowserTab, css, wait }
 
-import ../helpers { open_with_whole_bow, stage, text_of }
+import ../helpers { open_with_whole_bow, press_distance_slider, stage, text_of }
 
 with test_tabs
 
-type Act = move_mouse | mouse_button | arrow | finger | up_or_down | wheel | pressure_slider
+type Act =
+  | move_mouse
+  | mouse_button
+  | arrow
+  | finger
+  | up_or_down
+  | wheel
+  | pressure_slider
+  | distance_slider
+  | tab_to_distance
 
 data Account {
   pressure: Int = 60,
@@ -15,16 +24,19 @@ data Account {
   mouse: Int = 60,
   is_pressed: Bool = false,
   has_arrow: Bool = false,
+  has_tabbed_to_distance: Bool = false,
 }
 
 fn Account.gauges(self) -> Text { "{@pressure}%|{@distance / 10}.{@distance % 10} cm" }
 
 // A held arrow has the bow, and the mouse can't move it then.
 fn Account.follow_mouse(edit self) {
-  if @is_pressed and not @has_arrow { @distance = @mouse.clamp(25, 94) }
+  if @is_pressed and not @has_arrow { @set_distance(@mouse) }
 }
 
 fn Account.set_pressure(edit self, pressure: Int) { @pressure = pressure.clamp(5, 100) }
+
+fn Account.set_distance(edit self, distance: Int) { @distance = distance.clamp(25, 94) }
 
 fn Account.perform(edit self, act: Act, tab: BrowserTab, edit rng: Rng) {
   sign = if rng.chance(0.5) { 1 } else { -1 }
@@ -37,6 +49,7 @@ fn Account.perform(edit self, act: Act, tab: BrowserTab, edit rng: Rng) {
     :mouse_button => {
       if @is_pressed { tab.pointer_up() } else { tab.pointer_down() }
       @is_pressed = not @is_pressed
+      if @is_pressed { @has_tabbed_to_distance = false }
       @follow_mouse()
     }
     :arrow => {
@@ -46,7 +59,11 @@ fn Account.perform(edit self, act: Act, tab: BrowserTab, edit rng: Rng) {
     :finger => tab.press("e")
     :up_or_down => {
       tab.press(if sign > 0 { "up" } else { "down" })
-      @set_pressure(@pressure + 5 * sign)
+      if @has_tabbed_to_distance {
+        @set_distance(@distance + sign)
+      } else {
+        @set_pressure(@pressure + 5 * sign)
+      }
     }
     :wheel => if not @is_pressed {
       tab.scroll_by(stage(), 0.0, F64(-60 * sign))
@@ -57,6 +74,17 @@ fn Account.perform(edit self, act: Act, tab: BrowserTab, edit rng: Rng) {
       pressure = rng.between(5, 100)
       tab.type("Pressure", "{pressure}")
       @set_pressure(pressure)
+      @has_tabbed_to_distance = false
+    }
+    :distance_slider => if not @is_pressed {
+      press_distance_slider(tab, rng.between(25, 94), is_touch: sign > 0)
+      @set_distance(tab.value("Distance from the bridge").to_int() else panic("it has a number"))
+      @has_tabbed_to_distance = false
+      @perform(:move_mouse, tab, edit rng)
+    }
+    :tab_to_distance => {
+      tab.press_in("Pressure", "tab")
+      @has_tabbed_to_distance = true
     }
   }
 }
