@@ -12,7 +12,7 @@ It's written in Stet, whose pages are experimental. It has only been tried in Ch
 | | |
 |-|-|
 | Bow | Drag sideways on the cello. Or hold ← or →, with Shift for a slow bow. If several are held, the newest arrow moves it. There's 60 cm of hair, and then you have to turn back. |
-| Distance | Press on the cello, or drag, lower to come nearer the bridge. Or use the slider. |
+| Distance | Press on the cello, or drag, lower to come nearer the bridge. Or use the slider. ↑ and ↓ move that slider only when you reach it by Tab. After a click, drag or touch there, they still set the pressure. |
 | Pressure | Use ↑ and ↓, the slider, or the wheel over the cello. A pen sets it by how hard you press. |
 | Notes | The rows that begin at Z, A, Q and 1 are the C, G, D and A strings. The first key is the open string, and each one after it is a semitone higher. You can also hold a note by touch, or click to pin a finger there until you click again, change strings or press "Show me". |
 | Your take | The strip shows each note, with → for a down-bow or ← for an up-bow, over its verdicts: solid for clean, dots for a whistle, crosses for a crunch and a thin line for none. A flag is where the bow ran out. Click or touch it to pick a moment, which the slow motion then shows. Or Tab to it, and use ← and → for a tenth of a second, with Shift for one frame, ↓ and ↑ for a note, or Home and End. Esc drops the pick, and gives the arrows back to the bow. "Hear it again" plays it. |

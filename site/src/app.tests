@@ -17,6 +17,7 @@ test "opening the help lets go of the cello, and keys play nothing until it's cl
   tab.click("Help")
   expect text_of(tab, "dialog h2") == "How to play|Why a string sings|Your take"
   expect tab.has_text(css("dialog"), "The slow motion follows the take")
+  expect tab.has_text(css("dialog"), "only when you reach it by Tab")
   tab.key_down("e")
   tab.click("Back to the cello")
   expect text_of(tab, ".note, .headline") == "D3 147 Hz|Bow lifted"

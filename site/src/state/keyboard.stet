@@ -5,6 +5,9 @@ import ./player { Driver }
 
 const pressure_step = 5
 
+// A pointer gives a slider the focus too, but only Tab asks for it to have the keys.
+var is_slider_pressed = false
+
 table arrow_for(code: Str) -> Driver? {
   "ArrowRight" => :arrow(1)
   "ArrowLeft"  => :arrow(-1)
@@ -42,6 +45,7 @@ pub fn press(event: KeyEvent) {
   // A Mac doesn't report the keys that come up while Command is down.
   if event.meta { player.let_go() }
   if event.ctrl or event.alt or event.meta { return }
+  if event.key == "Tab" { @is_slider_pressed = false }
   player.set_slow(event.shift)
   if finger_for(event.code) is some(finger) {
     if not event.repeat { player.press(finger) }
@@ -62,4 +66,11 @@ pub fn release(event: KeyEvent) {
   player.set_slow(event.shift)
   if finger_for(event.code) is some(finger) { player.lift(finger) }
   if arrow_for(event.code) is some(arrow) { player.release_bow(arrow) }
+}
+
+pub fn notice_slider_press() { @is_slider_pressed = true }
+
+// Lets a key go either to the slider that has the focus or on to `press`, and never to both.
+pub fn press_in_slider(event: KeyEvent) {
+  if @is_slider_pressed { event.prevent_default() } else { event.stop_propagation() }
 }

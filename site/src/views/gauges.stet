@@ -1,5 +1,6 @@
 // The three things that make the tone, and how much bow there is to make it with.
 import ../rules/bow { Bow, farthest, heaviest, lightest, nearest }
+import ../state/keyboard
 import ../state/playback
 import ../state/player
 
@@ -36,8 +37,9 @@ pub view Gauges() {
         value={playback.pose.bow.distance}
         disabled={playback.is_playing}
         on.input={player.set_distance(value)}
-        on.keydown.up={event.stop_propagation()}
-        on.keydown.down={event.stop_propagation()}
+        on.pointerdown={keyboard.notice_slider_press()}
+        on.keydown.up={keyboard.press_in_slider(event)}
+        on.keydown.down={keyboard.press_in_slider(event)}
       />
     </div>
     <div class="gauge speed">

@@ -50,7 +50,7 @@ test "up and down set the pressure after a click or a touch on the distance slid
   set_time_limit(2m)
   tab = open_tab("/")
   press_distance_slider(tab, 60, is_touch: each(false, true))
-  for _ in 0..3 { tab.press("up") }
+  for key in ["up", "up", "ctrl+up", "up"] { tab.press(key) }
   expect text_of(tab, ".pressure b, .distance b") == "75%|6.0 cm"
   for y in [380.0, 200.0, 5.0] { tab.point_at(stage(), 330.0, y) }
   tab.hover("Make it crunch")

@@ -30,7 +30,10 @@ view Controls() {
     <dt>"Bow"</dt>
     <dd>"Drag sideways on the cello. Or hold ← or →, with Shift for a slow bow."</dd>
     <dt>"Distance"</dt>
-    <dd>"Press or drag lower on the cello to come nearer the bridge."</dd>
+    <dd>
+      "Press or drag lower on the cello to come nearer the bridge, or use the slider. ↑ and ↓ move "
+      "that slider only when you reach it by Tab. After a click or a touch, they set the pressure."
+    </dd>
     <dt>"Pressure"</dt>
     <dd>"Use ↑ and ↓, the slider, or the wheel over the cello."</dd>
     <dt>"Notes"</dt>
