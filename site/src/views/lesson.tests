@@ -1,6 +1,7 @@
+import sim { always }
 import test_tabs { becomes_true, css, open_tab, wait }
 
-import ../helpers { stage, stroke, text_of }
+import ../helpers { press_distance_slider, stage, stroke, text_of }
 
 with test_tabs
 
@@ -61,6 +62,31 @@ test "the teacher plays the lesson, and earns the player nothing" {
   wait(400ms)
   expect text_of(tab, ".headline, .found") == "Bow lifted|0 combinations"
   expect tab.is_visible("Show me") and not tab.is_visible("You did it.")
+}
+
+test "the keys, the wheel and the sliders can't spoil the teacher's playing" {
+  set_time_limit(2m)
+  tab = open_tab("/")
+  tab.set_frame_rate(20)
+  tab.click("Show me")
+  wait(500ms)
+  always(
+    () => text_of(tab, ".pressure b, .distance b, .headline") == "60%|6.5 cm|Clean",
+    () => {
+      for _ in 0..7 { tab.press("up") }
+      tab.scroll_by(stage(), 0.0, -200.0)
+      press_distance_slider(tab, 30)
+      tab.point_at("Pressure", 20.0, 5.0)
+      tab.pointer_down()
+      tab.pointer_up()
+      wait(1300ms)
+    },
+  )
+
+  wait(400ms)
+  expect text_of(tab, ".pressure b, .distance b, .headline") == "60%|6.5 cm|Bow lifted"
+  tab.press("up")
+  expect text_of(tab, ".pressure b, .distance b") == "65%|6.5 cm"
 }
 
 test "the teacher stops for the button, a finger, the pointer or another lesson" {
