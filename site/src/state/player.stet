@@ -88,10 +88,22 @@ pub fn carry_bow_to(place: Int) { @bow.carry_to(place) }
 pub fn drag_bow(micrometers: Int) { @bow.drag(micrometers) }
 
 pub fn set_pressure(pressure: Int) {
+  claim if @driver == Driver.teacher or playback.is_playing {
+    @bow == old @bow
+  } else {
+    @bow.pressure == max(5, min(pressure, 100)) and @bow.distance == old @bow.distance
+  }
+
   if not playback.is_playing { @bow.pressure = pressure.clamp(lightest, heaviest) }
 }
 
 pub fn set_distance(distance: Int) {
+  claim if @driver == Driver.teacher or playback.is_playing {
+    @bow == old @bow
+  } else {
+    @bow.distance == max(25, min(distance, 94)) and @bow.pressure == old @bow.pressure
+  }
+
   if not playback.is_playing { @bow.distance = distance.clamp(nearest, farthest) }
 }
 

@@ -16,6 +16,7 @@ type Act =
   | pressure_slider
   | distance_slider
   | tab_to_distance
+  | show_me
 
 data Account {
   pressure: Int = 60,
@@ -25,21 +26,27 @@ data Account {
   is_pressed: Bool = false,
   has_arrow: Bool = false,
   has_tabbed_to_distance: Bool = false,
+  is_watching: Bool = false,
 }
 
 fn Account.gauges(self) -> Text { "{@pressure}%|{@distance / 10}.{@distance % 10} cm" }
 
 // A held arrow has the bow, and the mouse can't move it then.
 fn Account.follow_mouse(edit self) {
-  if @is_pressed and not @has_arrow { @set_distance(@mouse) }
+  if @is_pressed and not @has_arrow { @distance = @mouse.clamp(25, 94) }
 }
 
-fn Account.set_pressure(edit self, pressure: Int) { @pressure = pressure.clamp(5, 100) }
+fn Account.set_pressure(edit self, pressure: Int) {
+  if not @is_watching { @pressure = pressure.clamp(5, 100) }
+}
 
-fn Account.set_distance(edit self, distance: Int) { @distance = distance.clamp(25, 94) }
+fn Account.set_distance(edit self, distance: Int) {
+  if not @is_watching { @distance = distance.clamp(25, 94) }
+}
 
 fn Account.perform(edit self, act: Act, tab: BrowserTab, edit rng: Rng) {
   sign = if rng.chance(0.5) { 1 } else { -1 }
+  @is_watching = tab.is_visible("Stop")
   match act {
     :move_mouse => {
       @mouse = rng.between(0, 110)
@@ -70,7 +77,7 @@ fn Account.perform(edit self, act: Act, tab: BrowserTab, edit rng: Rng) {
       @set_pressure(@pressure + 3 * sign)
       @perform(:move_mouse, tab, edit rng)
     }
-    :pressure_slider => {
+    :pressure_slider => if tab.is_enabled("Pressure") {
       pressure = rng.between(5, 100)
       tab.type("Pressure", "{pressure}")
       @set_pressure(pressure)
@@ -82,9 +89,13 @@ fn Account.perform(edit self, act: Act, tab: BrowserTab, edit rng: Rng) {
       @has_tabbed_to_distance = false
       @perform(:move_mouse, tab, edit rng)
     }
-    :tab_to_distance => {
+    :tab_to_distance => if tab.is_enabled("Pressure") {
       tab.press_in("Pressure", "tab")
       @has_tabbed_to_distance = true
+    }
+    :show_me => if not (@is_pressed or @has_arrow or @is_watching) {
+      tab.press_in("Show me", "enter")
+      (@pressure, @distance, @has_tabbed_to_distance) = (60, 65, false)
     }
   }
 }
