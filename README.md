@@ -27,7 +27,7 @@ It's written in Stet, whose pages are experimental. It has only been tried in Ch
 6. **The map marks what you've made sing.** A cell is marked once a tone has lasted 0.15 seconds with the bow in that cell. One that has sung stays marked until you clear the map. "Show me" earns no marks and passes no lessons. A tune's repeated note has to be begun again, by the bow or by a finger. A break in the sound can pass for that, since it starts a new count.
 7. **A mark means that a note has sung there,** and not that one can begin there. As on a real cello, the same bowing can sing or whistle depending on how the note began.
 8. **Keys draw no fast bow.** The arrows bow at 12 or 25 cm/s, so only a pointer can mark the map's "Fast" chart.
-9. **"Show me" leaves the teacher's pressure and distance,** so that you can try them.
+9. **"Show me" leaves the teacher's pressure and distance,** so that you can try them. While the teacher plays, the keys, the wheel and the sliders change neither. Bowing or fingering takes over.
 10. **A take is what you just played.** It begins with your first stroke, and ends after three seconds without one, or when "Show me" or playback starts. The closing silence isn't part of it, and only its last 30 seconds are kept and judged. A new take replaces the old one only once it has a verdict. The teacher's playing never enters or replaces one, and reloading forgets it.
 11. **A take shows a tone or advice only where your own measured slips gave it,** for that note at that moment. A new note begins when the fingered note changes, or the bow starts or turns. The same pitch on another string is a new note. The strip marks each place where the bow ran out, which is at its end if that happened after the last stroke and before the bow was lifted.
 12. **A note's result is the verdict that it had longest.** Ties go to crunch, then whistle, and a note with no verdict isn't counted. The summary names the fault that lasted longest over the whole take, with ties as before, then the note that had most of it, the earliest if tied, and its advice. There's nothing to correct if neither fault totals 0.3 seconds and every counted note sang.

@@ -23,16 +23,17 @@ pub fn drag(tab: BrowserTab, from: F64, to: F64, time: Duration, y: F64 = 181.0)
   }
 }
 
-// Clicks or touches the distance slider where its thumb would be for so many millimeters.
-pub fn press_distance_slider(tab: BrowserTab, distance: Int, is_touch: Bool = false) {
-  slider = "Distance from the bridge"
-  box = tab.bounding_box(slider)
-  (x, y) = (8.0 + (box.width - 16.0) * F64(distance - 25) / 69.0, box.height / 2.0)
+// Clicks or touches a gauge's slider, so far along its thumb's travel. This aims at the gauge,
+// since a test can't aim at a control that's disabled, as a player can.
+pub fn press_slider(tab: BrowserTab, name: Str, along: F64, is_touch: Bool = false) {
+  gauge = css(".gauge.{name}")
+  box = tab.bounding_box(gauge)
+  (x, y) = (8.0 + (box.width - 16.0) * along, 0.75 * box.height)
   if is_touch {
-    tab.finger_down(slider, x, y)
+    tab.finger_down(gauge, x, y)
     tab.finger_up()
   } else {
-    tab.point_at(slider, x, y)
+    tab.point_at(gauge, x, y)
     tab.pointer_down()
     tab.pointer_up()
   }

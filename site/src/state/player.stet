@@ -26,6 +26,9 @@ pub live driver: Driver? = @holders.last()
 pub live held_pointer: Driver? = @holders.first_where(holder => holder is :pointer(_))
 pub live is_watching = @driver == Driver.teacher
 
+// The gauges show the teacher's or the take's pressure and distance while either plays.
+pub live can_set_bow = not @is_watching and not playback.is_playing
+
 pub fn gesture() -> Gesture {
   claim (result.performer == :teacher) == (@driver == Driver.teacher)
   claim result.hand == @hand and result.stroke == @bow.stroke()
@@ -94,7 +97,7 @@ pub fn set_pressure(pressure: Int) {
     @bow.pressure == max(5, min(pressure, 100)) and @bow.distance == old @bow.distance
   }
 
-  if not playback.is_playing { @bow.pressure = pressure.clamp(lightest, heaviest) }
+  if @can_set_bow { @bow.pressure = pressure.clamp(lightest, heaviest) }
 }
 
 pub fn set_distance(distance: Int) {
@@ -104,7 +107,7 @@ pub fn set_distance(distance: Int) {
     @bow.distance == max(25, min(distance, 94)) and @bow.pressure == old @bow.pressure
   }
 
-  if not playback.is_playing { @bow.distance = distance.clamp(nearest, farthest) }
+  if @can_set_bow { @bow.distance = distance.clamp(nearest, farthest) }
 }
 
 pub fn set_slow(is_slow: Bool) {

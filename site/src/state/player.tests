@@ -2,7 +2,7 @@
 import random { Rng }
 import test_tabs { BrowserTab, css, wait }
 
-import ../helpers { open_with_whole_bow, press_distance_slider, stage, text_of }
+import ../helpers { open_with_whole_bow, press_slider, stage, text_of }
 
 with test_tabs
 
@@ -84,7 +84,7 @@ fn Account.perform(edit self, act: Act, tab: BrowserTab, edit rng: Rng) {
       @has_tabbed_to_distance = false
     }
     :distance_slider => if not @is_pressed {
-      press_distance_slider(tab, rng.between(25, 94), is_touch: sign > 0)
+      press_slider(tab, "distance", rng.float(), is_touch: sign > 0)
       @set_distance(tab.value("Distance from the bridge").to_int() else panic("it has a number"))
       @has_tabbed_to_distance = false
       @perform(:move_mouse, tab, edit rng)

@@ -22,7 +22,7 @@ pub view Gauges() {
         min={lightest}
         max={heaviest}
         value={playback.pose.bow.pressure}
-        disabled={playback.is_playing}
+        disabled={not player.can_set_bow}
         on.input={player.set_pressure(value)}
       />
     </div>
@@ -35,7 +35,7 @@ pub view Gauges() {
         min={nearest}
         max={farthest}
         value={playback.pose.bow.distance}
-        disabled={playback.is_playing}
+        disabled={not player.can_set_bow}
         on.input={player.set_distance(value)}
         on.pointerdown={keyboard.notice_slider_press()}
         on.keydown.up={keyboard.press_in_slider(event)}

@@ -1,6 +1,6 @@
 import test_tabs { BrowserTab, css, open_tab, wait }
 
-import ../helpers { press_distance_slider, stage, text_of }
+import ../helpers { press_slider, stage, text_of }
 
 with test_tabs
 
@@ -49,7 +49,7 @@ test "the distance slider keeps its own up and down keys" {
 test "up and down set the pressure after a click or a touch on the distance slider" {
   set_time_limit(2m)
   tab = open_tab("/")
-  press_distance_slider(tab, 60, is_touch: each(false, true))
+  press_slider(tab, "distance", 35.0 / 69.0, is_touch: each(false, true))
   for key in ["up", "up", "ctrl+up", "up"] { tab.press(key) }
   expect text_of(tab, ".pressure b, .distance b") == "75%|6.0 cm"
   for y in [380.0, 200.0, 5.0] { tab.point_at(stage(), 330.0, y) }

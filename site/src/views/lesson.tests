@@ -1,7 +1,7 @@
 import sim { always }
 import test_tabs { becomes_true, css, open_tab, wait }
 
-import ../helpers { press_distance_slider, stage, stroke, text_of }
+import ../helpers { press_slider, stage, stroke, text_of }
 
 with test_tabs
 
@@ -75,10 +75,7 @@ test "the keys, the wheel and the sliders can't spoil the teacher's playing" {
     () => {
       for _ in 0..7 { tab.press("up") }
       tab.scroll_by(stage(), 0.0, -200.0)
-      press_distance_slider(tab, 30)
-      tab.point_at("Pressure", 20.0, 5.0)
-      tab.pointer_down()
-      tab.pointer_up()
+      for gauge in ["pressure", "distance"] { press_slider(tab, gauge, 0.1) }
       wait(1300ms)
     },
   )
