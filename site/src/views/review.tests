@@ -1,6 +1,6 @@
 import test_tabs { css, wait }
 
-import ../helpers { open_with_whole_bow, pick, play_three_tones, stroke, text_of }
+import ../helpers { open_with_whole_bow, pick, play_three_tones, stage, stroke, text_of }
 
 with test_tabs
 
@@ -54,6 +54,26 @@ test "the teacher ends a take at once, and so do three seconds in another tab" {
 
   stroke(tab, if is_taught { "right" } else { "left" }, 1s)
   expect text_of(tab, ".summary strong") == "1 of 1 note sang."
+}
+
+test "a take whose only verdict has been dropped asks for longer strokes" {
+  set_time_limit(5m)
+  tab = open_with_whole_bow()
+  tab.key_down("right")
+  wait(1s)
+
+  // The newest arrow moves the bow, so one key is enough to turn it each time.
+  for turn in 0..310 {
+    if turn % 2 == 0 { tab.key_down("left") } else { tab.key_up("left") }
+    wait(100ms)
+  }
+
+  tab.key_up("right")
+  expect text_of(tab, ".summary") == "No note had a verdict. Try longer strokes."
+  wait(4s)
+  tab.point_at(stage(), 30.0, 181.0)
+  stroke(tab, "right", 1s)
+  expect text_of(tab, ".summary") == "1 of 1 note sang. There’s nothing to correct."
 }
 
 const whistling_a =
