@@ -63,6 +63,9 @@ pub fn summarize(notes: [Tally]) -> Summary {
       }
   }
 
+  // Nobody hears that there's nothing to correct unless some note has sung.
+  claim if result.fault is none { notes.any(it => it.clean > 0) }
+
   // No note is blamed for a fault that it never had.
   claim if result.fault is some(fault) {
     any tally in notes { tally.note == fault.note and tally.time_of(fault.tone) > 0 }
