@@ -30,7 +30,7 @@ It's written in Stet, whose pages are experimental. It has only been tried in Ch
 9. **"Show me" leaves the teacher's pressure and distance,** so that you can try them. While the teacher plays, the keys, the wheel and the sliders change neither. Bowing or fingering takes over.
 10. **A take is what you just played.** It begins with your first stroke, and ends after three seconds without one, or when "Show me" or playback starts. The closing silence isn't part of it, and only its last 30 seconds are kept and judged. A new take replaces the old one only once it has a verdict. The teacher's playing never enters or replaces one, and reloading forgets it.
 11. **A take shows a tone or advice only where your own measured slips gave it,** for that note at that moment. A new note begins when the fingered note changes, or the bow starts or turns. The same pitch on another string is a new note. The strip marks each place where the bow ran out, which is at its end if that happened after the last stroke and before the bow was lifted.
-12. **A note's result is the verdict that it had longest.** Ties go to crunch, then whistle, and a note with no verdict isn't counted. The summary names the fault that lasted longest over the whole take, with ties as before, then the note that had most of it, the earliest if tied, and its advice. There's nothing to correct if neither fault totals 0.3 seconds and every counted note sang.
+12. **A note's result is the verdict that it had longest.** Ties go to crunch, then whistle, and a note with no verdict isn't counted. The summary names the fault that lasted longest over the whole take, with ties as before, then the note that had most of it, the earliest if tied, and its advice. There's nothing to correct if neither fault totals 0.3 seconds and every counted note sang. If no kept note has a verdict, the summary says only that, and to try longer strokes.
 13. **Looking at a take or hearing it never changes the take, marks the map or moves a lesson on.** Picking changes no setting either. A pick lasts until you drop it or the take changes. The arrows pick, and don't bow, only while the strip has the keyboard's focus, which a click or a touch doesn't give it.
 14. **Playback sounds as it did the first time.** It's the very sound that the strings made, and its last note rings on. It starts at the picked note, or at the next one if you picked a rest. The bow, fingers, gauges and verdict follow it, and the slow motion follows the take. "Stop", bowing, fingering or "Show me" ends it at once, and so does whatever lets go of the keys: Help, "Clear", the Command key or leaving the page. Your own pressure, distance and vibrato can't be changed while it plays. However it ends, they come back first, with your string and pinned finger. Mute applies, and with no sound it plays silently.
 15. **The slow motion follows the take,** and watching it changes no take, setting, mark or lesson.
@@ -77,7 +77,7 @@ Rules 7 to 9 have no claims of their own. For takes:
 11. **Its verdicts and notes.**
     - Every moment comes from the simulated cello, and never from the teacher's playing. Its verdict is judged from that cello's count, and goes with the note and the stroke that were counted. A rest has no verdict.
     - Each moment is in just one note or rest, and a new one begins exactly where the note or the bow's direction changes, or the bow starts or stops.
-12. **The summary.** Given how long each note had each verdict, the number that sang, the fault, its note and "nothing to correct" are just as rule 12 says. No note is blamed for a fault that it never had.
+12. **The summary.** Given how long each note had each verdict, the number that sang, the fault, its note and "nothing to correct" are just as rule 12 says. There's no count or praise exactly when no note has a verdict, and "nothing to correct" needs a note that was clean. No note is blamed for a fault that it never had.
 13. **Hearing a take.** No moment enters a take during playback, or while the teacher plays. For the map and the lessons, see 6.
 14. **Playback.** Starting it leaves your pressure, distance and vibrato as they were, and your fingers too, unless the teacher had them.
 15. **The slow motion.**

@@ -48,15 +48,21 @@ pub data Fault { tone: Tone, note: Note }
 
 pub data Summary { sung: Int, counted: Int, fault: Fault? }
 
-pub fn summarize(notes: [Tally]) -> Summary {
-  claim result.counted == notes.count(it => it.clean + it.whistle + it.crunch > 0)
-  claim result.sung == notes.count(it => it.clean > it.whistle and it.clean > it.crunch)
+// Returns none if there's no verdict to sum up.
+pub fn summarize(notes: [Tally]) -> Summary? {
+  spec judged = notes.count(it => it.clean + it.whistle + it.crunch > 0)
+  claim (result is none) == (judged == 0)
 
   spec whistled = notes.sum(it => it.time_of(:whistle))
   spec crunched = notes.sum(it => it.time_of(:crunch))
-  claim (result.fault is none)
-    == (whistled < 14_400 and crunched < 14_400 and result.sung == result.counted)
-  claim if result.fault is some(fault) {
+  claim if result is some(summary) {
+    summary.counted == judged
+      and summary.sung == notes.count(it => it.clean > it.whistle and it.clean > it.crunch)
+      and (summary.fault is none)
+        == (whistled < 14_400 and crunched < 14_400 and summary.sung == summary.counted)
+  }
+
+  claim if result?.fault is some(fault) {
     fault.tone == (if whistled > crunched { Tone.whistle } else { Tone.crunch })
       and any i in 0..notes.size {
         notes[i].note == fault.note and had_most(notes, i, fault.tone)
@@ -64,14 +70,15 @@ pub fn summarize(notes: [Tally]) -> Summary {
   }
 
   // Nobody hears that there's nothing to correct unless some note has sung.
-  claim if result.fault is none { notes.any(it => it.clean > 0) }
+  claim if result is some(summary) and summary.fault is none { notes.any(it => it.clean > 0) }
 
   // No note is blamed for a fault that it never had.
-  claim if result.fault is some(fault) {
+  claim if result?.fault is some(fault) {
     any tally in notes { tally.note == fault.note and tally.time_of(fault.tone) > 0 }
   }
 
   (sung, counted) = (notes.count(it => it.sang()), notes.count(it => it.has_verdict()))
+  if counted == 0 { return none }
   tone: Tone = if total_of(notes, :whistle) > total_of(notes, :crunch) { :whistle } else { :crunch }
   if total_of(notes, tone) < least_fault and sung == counted {
     return Summary { sung, counted, fault: none }

@@ -1,7 +1,7 @@
 import ./helpers { played, rest }
 
 fn summary_of(moments: [Moment]) -> Text {
-  summary = summarize(tallies_of(moments))
+  summary = summarize(tallies_of(moments)) else return "no verdict"
   fault = summary.fault.map(it => ", {it.tone.name} on {it.note.name()}") else ""
   "{summary.sung} of {summary.counted}{fault}"
 }
@@ -12,7 +12,7 @@ test "a note's result is its longest verdict, a tie isn't singing, and no verdic
   ]) == "1 of 1"
   expect summary_of([played(:clean, 10), played(:whistle, 10)]) == "0 of 1, whistle on D3"
   expect summary_of([played(:clean, 10), rest(5), played(none, 50)]) == "1 of 1"
-  expect summary_of([played(none, 50)]) == "0 of 0" and summary_of([]) == "0 of 0"
+  expect summary_of([played(none, 50)]) == "no verdict" and summary_of([]) == "no verdict"
 }
 
 test "notes that all sang are corrected once either fault totals 0.3 seconds" {

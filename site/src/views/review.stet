@@ -66,9 +66,13 @@ fn correction_for(fault: Fault) -> Text {
 view Summary() {
   live findings = recording.findings
 
-  <p class="summary" data-tone={@findings.fault?.tone.name}>
-    <strong>"{@findings.sung} of {@findings.counted.with_noun("note", "notes")} sang."</strong>
-    " {@findings.fault.map(fault => correction_for(fault)) else "There’s nothing to correct."}"
+  <p class="summary" data-tone={@findings?.fault?.tone.name}>
+    if @findings is some(findings) {
+      <strong>"{findings.sung} of {findings.counted.with_noun("note", "notes")} sang."</strong>
+      " {findings.fault.map(fault => correction_for(fault)) else "There’s nothing to correct."}"
+    } else {
+      <strong>"No note had a verdict."</strong>" Try longer strokes."
+    }
   </p>
 }
 
