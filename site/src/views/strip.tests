@@ -1,6 +1,6 @@
 import test_tabs { BrowserTab, css, wait }
 
-import ../helpers { open_with_whole_bow, play_three_tones, stroke, text_of }
+import ../helpers { open_with_whole_bow, pick, play_three_tones, stroke, text_of }
 
 with test_tabs
 
@@ -57,6 +57,32 @@ test "a finger behind the highest begins no note, and the bow runs out at the en
   expect times_of(tab, ".bowed-note") == "0.00-0.70 0.70-1.60 1.60-2.55"
   expect times_of(tab, ".run-out").cut('-').1 == "2.55"
   expect text_of(tab, ".summary") == "3 of 3 notes sang. There’s nothing to correct."
+}
+
+test "up goes to the middle of the next note, and stays put in the last" {
+  set_time_limit(3m)
+  tab = open_with_whole_bow()
+  stroke(tab, "right", 1s)
+  for (key, arrow, time) in [("1", "left", 1s), ("a", "right", 2s)] {
+    wait(450ms)
+    tab.press(key)
+    stroke(tab, arrow, time)
+  }
+
+  pick(tab, 0.3)
+  tab.press_in("Hear it again", "tab")
+  for (key, picked) in [
+    ("up", "A3 up-bow at 2.0 s"),
+    ("up", "G2 down-bow at 4.0 s"),
+    ("up", "G2 down-bow at 4.0 s"),
+    ("left", "G2 down-bow at 3.9 s"),
+    ("left", "G2 down-bow at 3.8 s"),
+    ("left", "G2 down-bow at 3.7 s"),
+    ("up", "G2 down-bow at 3.7 s"),
+  ] {
+    tab.press(key)
+    expect text_of(tab, ".picked p").cut_text(". ").0 == picked
+  }
 }
 
 test "forty seconds of bowing leave the last thirty" {
