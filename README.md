@@ -31,7 +31,7 @@ It's written in Stet, whose pages are experimental. It has only been tried in Ch
 10. **A take is what you just played.** It begins with your first stroke, and ends after three seconds without one, or when "Show me" or playback starts. The closing silence isn't part of it, and only its last 30 seconds are kept and judged. A new take replaces the old one only once it has a verdict. The teacher's playing never enters or replaces one, and reloading forgets it.
 11. **A take shows a tone or advice only where your own measured slips gave it,** for that note at that moment. A new note begins when the fingered note changes, or the bow starts or turns. The same pitch on another string is a new note. The strip marks each place where the bow ran out, which is at its end if that happened after the last stroke and before the bow was lifted.
 12. **A note's result is the verdict that it had longest.** Ties go to crunch, then whistle, and a note with no verdict isn't counted. The summary names the fault that lasted longest over the whole take, with ties as before, then the note that had most of it, the earliest if tied, and its advice. There's nothing to correct if neither fault totals 0.3 seconds and every counted note sang. If no kept note has a verdict, the summary says only that, and to try longer strokes.
-13. **Looking at a take or hearing it never changes the take, marks the map or moves a lesson on.** Picking changes no setting either. A pick lasts until you drop it or the take changes. The arrows pick, and don't bow, only while the strip has the keyboard's focus, which a click or a touch doesn't give it.
+13. **Looking at a take or hearing it never changes the take, marks the map or moves a lesson on.** Picking changes no setting either. A pick lasts until you drop it or the take changes. The arrows pick, and don't bow, only while the strip has the keyboard's focus, which a click or a touch doesn't give it. From anywhere in a note or a rest, ↑ goes to the middle of the next note and ↓ to that of the one before, and each stays put if there's none. With nothing picked, ↑ goes to the first note.
 14. **Playback sounds as it did the first time.** It's the very sound that the strings made, and its last note rings on. It starts at the picked note, or at the next one if you picked a rest. The bow, fingers, gauges and verdict follow it, and the slow motion follows the take. "Stop", bowing, fingering or "Show me" ends it at once, and so does whatever lets go of the keys: Help, "Clear", the Command key or leaving the page. Your own pressure, distance and vibrato can't be changed while it plays. However it ends, they come back first, with your string and pinned finger. Mute applies, and with no sound it plays silently.
 15. **The slow motion follows the take,** and watching it changes no take, setting, mark or lesson.
     - A picked moment of a note shows at once, labeled with the pick's time, and loops for as long as the pick lasts. It's the string as it stood then, run on under the same bow from its next slip. In a note's first instants, that waits for the finger and the bow to arrive. A moment with no verdict gets no tone's color or caption.

@@ -37,10 +37,12 @@ pub type Step =
   | first
   | last
 
-pub fn step_from(moments: [Moment], time: Size, step: Step) -> Size {
-  require time < length_of(moments)
+// With nothing picked, steps go from the take's start, and the next note is its first.
+pub fn step_from(moments: [Moment], picked: Size?, step: Step) -> Size {
+  require (picked else 0) < length_of(moments)
   claim result < length_of(moments)
 
+  time = picked else 0
   at = index_at(moments, time) else panic("the time is within the take")
   notes = notes_of(moments).filter(run => run.value is not none)
   last = length_of(moments) - 1
@@ -48,7 +50,7 @@ pub fn step_from(moments: [Moment], time: Size, step: Step) -> Size {
     :back(is_fine) => if is_fine { length_of(moments[..at]) - 1 } else { time - stride }
     :ahead(is_fine) => if is_fine { length_of(moments[..at + 1]) } else { time + stride }
     :previous_note => notes.last_where(run => run.end <= at)?.middle() else time
-    :next_note => notes.first_where(run => run.middle() > time)?.middle() else time
+    :next_note => notes.first_where(run => picked is none or run.first > at)?.middle() else time
     :first => 0
     :last => last
   }

@@ -7,13 +7,14 @@ test "a time belongs to the moment that begins there" {
 
 test "the keys go by tenths of a second, by moments or to the middles of notes, and stop at the ends" {
   moments = [played(:clean, 400), played(:crunch, 2), rest(98), played(:whistle, 200)]
-  (from, step, to) = each<(Int, Step, Int)>(
+  (from, step, to) = each<(Size?, Step, Int)>(
     (0, :ahead(false), 4_800),
     (100, :back(false), 0),
     (33_000, :ahead(false), 33_599),
     (0, :ahead(true), 19_200),
     (20_000, :back(true), 19_295),
-    (0, :next_note, 9_648),
+    (none, :next_note, 9_648),
+    (0, :next_note, 28_800),
     (9_648, :next_note, 28_800),
     (28_800, :next_note, 28_800),
     (30_000, :previous_note, 9_648),

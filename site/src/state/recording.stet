@@ -23,7 +23,7 @@ pub fn moment_at(time: Size?) -> Moment? {
 pub fn pick(time: Int) { @picked_time = time.clamp(0, @length - 1) }
 
 pub fn move_pick(step: Step) {
-  @picked_time = step_from(@recorder.kept.moments, @picked_time else 0, step)
+  @picked_time = step_from(@recorder.kept.moments, @picked_time, step)
 }
 
 pub fn drop_pick() { @picked_time = none }
