@@ -1,0 +1,68 @@
+#!/usr/bin/env node
+// Plays the longest take again on a page that draws slowly, and counts the starts of its sound.
+import assert from "node:assert/strict"
+import { setTimeout as sleep } from "node:timers/promises"
+import { withTab } from "./support/chromium.mjs"
+
+// This runs in the page. It notes each start of a take's sound, and defines `look`.
+function watchTape() {
+  const { start, stop } = AudioBufferSourceNode.prototype
+  const starts = []
+  let sounding
+  AudioBufferSourceNode.prototype.start = function (when, offset) {
+    window.audio = this.context
+    starts.push(offset)
+    sounding = { source: this, origin: when - offset }
+    start.call(this, when, offset)
+  }
+  AudioBufferSourceNode.prototype.stop = function (when) {
+    if (sounding?.source === this) sounding = undefined
+    stop.call(this, when)
+  }
+
+  // The times are seconds into the take, and the strip spans 30.
+  window.look = () => {
+    const left = document.querySelector(".playhead")?.style.left
+    return { starts, shown: left && 0.3 * parseFloat(left), heard: sounding && audio.currentTime - sounding.origin }
+  }
+}
+
+await withTab(process.env.SITE, async (url, send) => {
+  const key = (type, code) => send("Input.dispatchKeyEvent", { type, code, key: code })
+  const run = async expression =>
+    (await send("Runtime.evaluate", { expression, returnByValue: true, awaitPromise: true, userGesture: true })).result.value
+  const click = name => run(`[...document.querySelectorAll("button")].find(it => it.textContent === "${name}").click()`)
+  const duration = () => run(`document.querySelector(".duration")?.textContent`)
+
+  // The picture is only ever as new as its last frame, so it's held to what was heard before that.
+  async function expectInStep(what, starts) {
+    const before = await run("look()")
+    await run("(async () => { for (let frame = 0; frame < 2; frame++) await new Promise(requestAnimationFrame) })()")
+    const after = await run("look()")
+    const seen = `${what}: ${JSON.stringify({ before, after })}`
+    assert.equal(after.starts.length, starts, seen)
+    assert(before.heard - 0.05 <= after.shown && after.shown <= after.heard + 0.3, seen)
+    console.log(`ok: ${what}`, after)
+    return after
+  }
+
+  await send("Page.enable")
+  await send("Page.addScriptToEvaluateOnNewDocument", { source: `(${watchTape})()` })
+  await send("Page.navigate", { url })
+  for (let turn = 0; turn < 16 || await duration() !== "30.0 s"; turn++) {
+    assert(turn < 30, "the take reaches 30 seconds")
+    await key("keyDown", turn % 2 ? "ArrowLeft" : "ArrowRight")
+    await sleep(2_000)
+  }
+
+  await send("Emulation.setCPUThrottlingRate", { rate: 12 })
+  await click("Hear it again")
+  await sleep(5_000)
+  const slow = await expectInStep("twelve times slower, the take sounds in one piece", 1)
+  assert(slow.starts[0] < 2 && slow.shown > slow.starts[0] + 1, "it began with the first note, and has moved on")
+
+  await click("Stop")
+  const stopped = await run("look()")
+  assert.deepEqual([stopped.shown, stopped.heard, stopped.starts.length], [undefined, undefined, 1])
+  console.log("ok: Stop ends it")
+})
