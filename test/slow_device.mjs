@@ -27,6 +27,15 @@ function watchTape() {
   }
 }
 
+// So does this. It holds up frames for each of these times, both before they're drawn and after.
+async function holdUpFrames(times) {
+  const spin = time => { for (const end = performance.now() + time; performance.now() < end;); }
+  for (const time of times) {
+    await new Promise(done => requestAnimationFrame(() => setTimeout(() => done(spin(time)))))
+    await new Promise(done => requestAnimationFrame(() => done(spin(time))))
+  }
+}
+
 await withTab(process.env.SITE, async (url, send) => {
   const key = (type, code) => send("Input.dispatchKeyEvent", { type, code, key: code })
   const run = async expression =>
@@ -65,4 +74,23 @@ await withTab(process.env.SITE, async (url, send) => {
   const stopped = await run("look()")
   assert.deepEqual([stopped.shown, stopped.heard, stopped.starts.length], [undefined, undefined, 1])
   console.log("ok: Stop ends it")
+
+  await send("Emulation.setCPUThrottlingRate", { rate: 1 })
+  await click("Hear it again")
+  await run(`(${holdUpFrames})([400, 0, 30, 1100, 260, 0, 120, 600])`)
+  await expectInStep("frames of any length leave it in one piece", 2)
+
+  // A device can also stop taking sound with no word of it, and then only the audio clock stops.
+  let starts = 2
+  for (const [loss, state] of [["is taken away", "suspended"], ["stalls", "running"]]) {
+    await run(`Object.defineProperty(audio, "state", { value: "${state}", configurable: true }); audio.suspend()`)
+    const left = await run("look()")
+    await run(`(${holdUpFrames})([300, 0, 400, 0, 0])`)
+    const silent = await run("look()")
+    assert(silent.shown > left.shown + 1, `the picture goes on while the sound ${loss}`)
+    await run("delete audio.state; audio.resume()")
+    await run(`(${holdUpFrames})([300, 0, 0])`)
+    const back = await expectInStep(`sound that ${loss} rejoins just once`, ++starts)
+    assert(silent.shown - 0.01 <= back.starts.at(-1) && back.starts.at(-1) <= back.shown + 0.01, "it rejoins the picture")
+  }
 })
