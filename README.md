@@ -32,7 +32,7 @@ It's written in Stet, whose pages are experimental. It has only been tried in Ch
 11. **A take shows a tone or advice only where your own measured slips gave it,** for that note at that moment. A new note begins when the fingered note changes, or the bow starts or turns. The same pitch on another string is a new note. The strip marks each place where the bow ran out, which is at its end if that happened after the last stroke and before the bow was lifted.
 12. **A note's result is the verdict that it had longest.** Ties go to crunch, then whistle, and a note with no verdict isn't counted. The summary names the fault that lasted longest over the whole take, with ties as before, then the note that had most of it, the earliest if tied, and its advice. There's nothing to correct if neither fault totals 0.3 seconds and every counted note sang. If no kept note has a verdict, the summary says only that, and to try longer strokes.
 13. **Looking at a take or hearing it never changes the take, marks the map or moves a lesson on.** Picking changes no setting either. A pick lasts until you drop it or the take changes. The arrows pick, and don't bow, only while the strip has the keyboard's focus, which a click or a touch doesn't give it. From anywhere in a note or a rest, ↑ goes to the middle of the next note and ↓ to that of the one before, and each stays put if there's none. With nothing picked, ↑ goes to the first note.
-14. **Playback sounds as it did the first time.** It's the very sound that the strings made, and its last note rings on. It starts at the picked note, or at the next one if you picked a rest. The bow, fingers, gauges and verdict follow it, and the slow motion follows the take. "Stop", bowing, fingering or "Show me" ends it at once, and so does whatever lets go of the keys: Help, "Clear", the Command key or leaving the page. Your own pressure, distance and vibrato can't be changed while it plays. However it ends, they come back first, with your string and pinned finger. Mute applies, and with no sound it plays silently.
+14. **Playback sounds as it did the first time.** It's the very sound that the strings made, and its last note rings on. It starts at the picked note, or at the next one if you picked a rest. The bow, fingers, gauges and verdict follow it, and the slow motion follows the take. "Stop", bowing, fingering or "Show me" ends it at once, and so does whatever lets go of the keys: Help, "Clear", the Command key or leaving the page. Your own pressure, distance and vibrato can't be changed while it plays. However it ends, they come back first, with your string and pinned finger. However slowly the page draws, the sound is in one piece, and the picture skips frames to keep up. Mute applies, and with no sound it plays silently. Sound that's taken away and comes back joins the picture where that has got to.
 15. **The slow motion follows the take,** and watching it changes no take, setting, mark or lesson.
     - A picked moment of a note shows at once, labeled with the pick's time, and loops for as long as the pick lasts. It's the string as it stood then, run on under the same bow from its next slip. In a note's first instants, that waits for the finger and the bow to arrive. A moment with no verdict gets no tone's color or caption.
     - During playback, a new note or tone cuts in once its verdict has lasted a quarter of a second, labeled with the time that it was filmed at. A note is as in rule 11, so a repeated one cuts in too. During "Show me", the teacher cuts in.
@@ -98,7 +98,7 @@ A pen's force becomes the nearest percent of pressure, and at least 5%. A pen wi
 - Picking, and that it changes nothing. Where playback starts, what follows it, what ends it, and that your settings stay as they were while it runs.
 - For the slow motion: choosing between the pick, playback, the teacher and the live film, giving each its string and time, and that a film has its moment's finger, bow and slips.
 - The words, the controls, the figures and the drawings, by page tests.
-- The sound. test/sound.mjs plays the built page in Chromium, and measures its pitch and level. test/playback.mjs does that for takes, up to the longest. test/no_sound.mjs takes the sound away in four ways. Nobody has judged it by ear yet, and test/pen.mjs uses Chromium's simulated pen.
+- The sound. test/sound.mjs plays the built page in Chromium, and measures its pitch and level. test/playback.mjs does that for takes, up to the longest. test/slow_device.mjs counts the starts of a full take's sound, under slow frames and lost sound. test/no_sound.mjs takes the sound away in four ways. Nobody has judged it by ear yet, and test/pen.mjs uses Chromium's simulated pen.
 
 To run all the checks, use `stet prove --thorough` and `stet test --thorough --scripts`.
 

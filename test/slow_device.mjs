@@ -84,6 +84,8 @@ await withTab(process.env.SITE, async (url, send) => {
   let starts = 2
   for (const [loss, state] of [["is taken away", "suspended"], ["stalls", "running"]]) {
     await run(`Object.defineProperty(audio, "state", { value: "${state}", configurable: true }); audio.suspend()`)
+    // The picture waits for a stalled sound until that's taken to have stopped.
+    if (state === "running") await run(`(${holdUpFrames})([100, 100, 100])`)
     const left = await run("look()")
     await run(`(${holdUpFrames})([300, 0, 400, 0, 0])`)
     const silent = await run("look()")

@@ -28,6 +28,7 @@ pub live stretch = playback.heard?.stretch else @report.stretch
 pub live tone = if @is_stale { none } else { judge(@stretch) }
 pub live advice = if @is_stale { none } else { advise(@stretch) }
 pub live has_no_sound = @has_no_audio_thread or (speaker.has_woken and speaker.context is none)
+pub live is_aloud = @silence < longest_silence
 
 var has_no_audio_thread = false
 var silence = longest_silence
@@ -48,7 +49,7 @@ task run_frames {
 
     player.advance(elapsed)
     @silence += elapsed
-    silent_booth = if @silence < longest_silence {
+    silent_booth = if @is_aloud {
       none
     } else {
       play_silently(silent_booth.take() else Booth(), elapsed)
@@ -109,7 +110,7 @@ task play_aloud {
     samples_before = heard.samples_played
 
     // If the silent cello has been standing in, this time is already in the take.
-    if played is some(moment) and @silence < longest_silence { recording.observe(moment) }
+    if played is some(moment) and @is_aloud { recording.observe(moment) }
     @silence = 0
     @report = heard
   }

@@ -7,6 +7,9 @@ import ./player
 import ./recording
 import ./tape
 
+// The audio clock can move in long steps, so the picture may run this far ahead of it.
+const most_lead = sample_rate / 10
+
 // The time in the take that's being heard.
 pub var position: Size? = none
 
@@ -44,17 +47,22 @@ task cut_the_sound {
   tape.stop()
 }
 
+// The picture follows the sound, skipping whatever it's too slow to draw.
 task run_along {
   run while @is_playing
 
-  var last_frame = await Window.next_frame()
+  // The last playback may still be ringing.
+  tape.stop()
+  _ = await Window.next_frame()
   loop {
     tape.keep_up(@position else return)
-    now = await Window.next_frame()
+
+    // A frame's own time won't do, since on a slow device that's long past when the frame runs.
+    last_frame = Clock.monotonic()
+    _ = await Window.next_frame()
     before = @position else return
-    time = before
-      + ((now - last_frame) * F64(sample_rate) / 1000.0).round().to_int_clamped(0, recording.length)
-    last_frame = now
+    var time = before + (Clock.monotonic() - last_frame).micros() * sample_rate / 1_000_000
+    if tape.position() is some(sound) { time = max(before, time.clamp(sound, sound + most_lead)) }
     @position = if time < recording.length { time } else { none }
   }
 }
