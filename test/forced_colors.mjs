@@ -1,5 +1,6 @@
 #!/usr/bin/env node
 // Looks at the built page in high-contrast themes, which a page test can't turn on.
+// With EVERY_PART set, as slow/every_part.sh does, it also looks at all the parts that it doesn't name.
 import assert from "node:assert/strict"
 import { setTimeout as sleep } from "node:timers/promises"
 import { withTab } from "./support/chromium.mjs"
@@ -30,17 +31,28 @@ await withTab(process.env.SITE, async (url, send) => {
     for (let step = 0; step < Math.abs(steps); step++) await key("keyDown", steps > 0 ? "ArrowUp" : "ArrowDown")
   }
 
-  async function expectPlain(what, parts) {
-    const faint = []
+  // Whatever is plain to see in the ordinary look has to be so in both themes.
+  async function otherPlainParts() {
+    await setTheme(undefined)
+    const parts = []
+    for (const part of await callInk(send, "newParts")) {
+      if (await contrastOf(send, part) >= plain) parts.push(part)
+    }
+    return parts
+  }
+
+  const faint = []
+  async function look(when, named) {
+    const parts = process.env.EVERY_PART ? [...named, ...await otherPlainParts()] : named
     for (const theme of ["dark", "light"]) {
       await setTheme(theme)
       for (const part of parts) {
         const contrast = await contrastOf(send, part)
-        if (contrast < plain) faint.push(`${theme}: ${part.join(" ")} has a contrast of ${contrast.toFixed(1)}`)
+        if (contrast < plain) faint.push(`${when}, ${theme}: ${part.join(" ")} has a contrast of ${contrast.toFixed(1)}`)
       }
     }
-    assert.deepEqual(faint, [], `${what}:\n${faint.join("\n")}`)
-    console.log(`ok: ${what}`)
+    console.log(`looked at ${parts.length} parts ${when}`)
+    await release()
   }
 
   await send("Page.enable")
@@ -60,7 +72,7 @@ await withTab(process.env.SITE, async (url, send) => {
   await click("Twinkle, Twinkle")
   await key("keyDown", "KeyE")
   await holdAt(".key[aria-pressed=true]")
-  await expectPlain("the take, the next note, the held note, the headings and the bar are plain to see", [
+  await look("with a take", [
     ...tones.flatMap(tone => [[`.band[data-tone=${tone}]`, "shape"], [`.swatch[data-tone=${tone}]`, "shape"]]),
     [".run-out", "shape"],
     [".swatch.flag", "shape"],
@@ -70,4 +82,32 @@ await withTab(process.env.SITE, async (url, send) => {
     [".pace", "text"],
     [".hair .bar div", "shape"],
   ])
-})
+
+  await key("keyUp", "KeyE")
+  await changePressure(-7)
+  await key("keyDown", "ArrowLeft")
+  await holdAt(".played", ".verdict[data-tone=clean]")
+  await look("in a tune", [[".tune li:first-child", "class", "played"], [".speed .bar div", "shape"], [".slip", "shape"]])
+
+  await click("Make it sing")
+  await bowUntil("ArrowLeft", ".hair.low")
+  await key("keyDown", "ArrowRight")
+  await holdAt("progress:not([value='0'], [value^='1'], [value^='2'])")
+  await look("in a lesson", [["progress", "shape"], [".step[aria-pressed=true]", "text"]])
+  await bowUntil("ArrowRight", ".hair.low")
+  await key("keyDown", "ArrowLeft")
+  await holdAt(".lesson.done", ".hair.low")
+  await look("once it's passed", [[".step.passed", "text"], [".task .primary", "text"]])
+
+  await key("keyUp", "ArrowLeft")
+  await run(`document.querySelector(".strip").focus()`)
+  await key("keyDown", "ArrowUp")
+  await click("Hear it again")
+  await holdAt(".playhead", ".sight", ".verdict[data-tone]")
+  await look("in playback", [[".playhead", "shape"], [".picker", "shape"], [".sight circle", "shape"]])
+
+  await click("Help")
+  await holdAt("dialog[open]")
+  await look("in Help", [["dialog dt[data-tone]", "text"]])
+  assert(faint.length === 0, `these are too faint:\n${faint.join("\n")}`)
+}, 600_000)

@@ -37,13 +37,13 @@ function connect(browser) {
 }
 
 // Calls `use` with the site's address, and a function that sends commands to a blank tab.
-export async function withTab(folder, use) {
+export async function withTab(folder, use, timeout = 180_000) {
   const server = await serve(folder)
   const profile = await mkdtemp(join(tmpdir(), "cello-"))
   const browser = spawn(
     process.env.CHROME_PATH || "chromium",
     ["--headless", "--no-sandbox", "--mute-audio", "--remote-debugging-pipe", `--user-data-dir=${profile}`],
-    { stdio: ["ignore", "ignore", "ignore", "pipe", "pipe"], timeout: 180_000 },
+    { stdio: ["ignore", "ignore", "ignore", "pipe", "pipe"], timeout },
   )
   const exited = once(browser, "exit")
   const send = connect(browser)

@@ -1,4 +1,4 @@
-// Measures how plainly a part of the page shows, by pictures taken with it and without it.
+// Measures how plainly a part of the page shows, from pictures of it.
 
 // This runs in the page, and defines `ink`.
 export function addInk() {
@@ -22,22 +22,19 @@ export function addInk() {
       for (const part of parts) part.style.visibility = part === element ? "hidden" : "visible"
       return () => parts.forEach(part => part.style.visibility = "")
     },
-    text(element) {
-      const words = [...element.childNodes].filter(node => node.nodeType === Node.TEXT_NODE)
-      const covers = words.map(node => {
-        const cover = document.createElementNS(element.namespaceURI, "tspan")
-        cover.style.visibility = "hidden"
-        node.replaceWith(cover)
-        cover.append(node)
-        return cover
-      })
-      return () => covers.forEach(cover => cover.replaceWith(cover.firstChild))
-    },
     class(element, name) {
+      const classes = element.classList.value
       element.classList.remove(name)
-      return () => element.classList.add(name)
+      return () => element.classList.value = classes
     },
   }
+
+  const wordsOf = element => [...element.childNodes].find(node => node.nodeType === Node.TEXT_NODE && node.data.trim())
+  const ratio = (a, b) => (Math.max(a, b) + 0.05) / (Math.min(a, b) + 0.05)
+
+  const kindsSeen = new Set()
+  const nameOf = element =>
+    [element.localName, ...element.classList, element.dataset.tone, element.ariaPressed].filter(Boolean).join(".")
 
   window.ink = {
     // Stops the page's frames at the first that has all of these in it.
@@ -56,17 +53,40 @@ export function addInk() {
       heldFrames.forEach(draw => requestFrame(draw))
       heldFrames = undefined
     },
+
+    // One of each kind of text, shape and class that's showing, and that hasn't been listed before.
+    newParts() {
+      return [...(document.querySelector("dialog[open]") ?? document.querySelector("main")).querySelectorAll("*")].flatMap(element => {
+        const kind = [element.parentElement.parentElement, element.parentElement, element].map(nameOf).join(" ")
+        const { width, height } = element.getBoundingClientRect()
+        if (kindsSeen.has(kind) || width + height === 0 || element.closest(":disabled")) return []
+        kindsSeen.add(kind)
+        element.dataset.kind = kind
+        const selector = `[data-kind="${kind}"]`
+        const classes = element.closest("svg") ? [] : [...element.classList].map(name => [selector, "class", name])
+        return [[selector, wordsOf(element) ? "text" : "shape"], ...classes]
+      })
+    },
     boxOf(selector) {
       const { x, y, width, height } = document.querySelector(selector).getBoundingClientRect()
       return { x: Math.floor(x) - 4, y: Math.floor(y) - 4, width: Math.ceil(width) + 8, height: Math.ceil(height) + 8 }
     },
+    boxOfText(selector) {
+      const range = new Range()
+      range.selectNode(wordsOf(document.querySelector(selector)))
+      const { x, y, width, height } = range.getClientRects()[0]
+      return { x, y, width: Math.max(width, 1), height }
+    },
     erase(selector, what, name) { this.restore = erasers[what](document.querySelector(selector), name) },
 
-    // This is WCAG's ratio, at the fourth most changed pixel, so that a speck doesn't count.
-    async contrast(...pictures) {
+    // Both give WCAG's ratio, and pass over the three most extreme pixels so that a speck doesn't count.
+    async contrastWithin(picture) {
+      const pixels = (await luminancesOf(picture)).sort((a, b) => a - b)
+      return ratio(pixels.at(3), pixels.at(-4))
+    },
+    async contrastBetween(...pictures) {
       const [before, after] = await Promise.all(pictures.map(luminancesOf))
-      const ratios = before.map((it, i) => (Math.max(it, after[i]) + 0.05) / (Math.min(it, after[i]) + 0.05))
-      return ratios.filter(it => it > 1).sort((a, b) => b - a)[3] ?? 1
+      return before.map((it, i) => ratio(it, after[i])).filter(it => it > 1).sort((a, b) => b - a)[3] ?? 1
     },
   }
 }
@@ -78,13 +98,15 @@ export async function callInk(send, method, ...args) {
   return result.value
 }
 
-// A part is a selector, and then "shape", "text", or "class" and its name.
-export async function contrastOf(send, part) {
-  const clip = { ...await callInk(send, "boxOf", part[0]), scale: 1 }
+// A part is a selector, and then "text", "shape", or "class" and its name. Text is compared with
+// what's behind it, and anything else with the page as it would be without it.
+export async function contrastOf(send, [selector, what, name]) {
+  const clip = { ...await callInk(send, what === "text" ? "boxOfText" : "boxOf", selector), scale: 1 }
   const picture = async () => (await send("Page.captureScreenshot", { clip, optimizeForSpeed: true })).data
   const before = await picture()
-  await callInk(send, "erase", ...part)
+  if (what === "text") return callInk(send, "contrastWithin", before)
+  await callInk(send, "erase", selector, what, name)
   const after = await picture()
   await callInk(send, "restore")
-  return callInk(send, "contrast", before, after)
+  return callInk(send, "contrastBetween", before, after)
 }
