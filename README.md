@@ -39,6 +39,7 @@ It's written in Stet, whose pages are experimental. It has only been tried in Ch
     - Until the first of those cuts, the picture stays as it was. A pick that's made during either shows when it ends.
     - Otherwise, with nothing picked or a rest picked, it shows the latest film of live playing, which may be the teacher's. Picks and playback never replace that film.
 16. **The pressure and distance change only when you set them, or the teacher does.** A pointer that isn't pressed changes neither, and nor does one that's pressed while an arrow key has the bow.
+17. **All that the page shows can be read in a high-contrast theme,** dark or light. Everything takes the theme's colors except the cello itself, which keeps its own on its own dark ground.
 
 All the strings and notes share one map, and pressure is scaled so that the strings answer alike. The map and the lessons that you've passed are kept in your browser.
 
@@ -98,9 +99,10 @@ A pen's force becomes the nearest percent of pressure, and at least 5%. A pen wi
 - Picking, and that it changes nothing. Where playback starts, what follows it, what ends it, and that your settings stay as they were while it runs.
 - For the slow motion: choosing between the pick, playback, the teacher and the live film, giving each its string and time, and that a film has its moment's finger, bow and slips.
 - The words, the controls, the figures and the drawings, by page tests.
+- High-contrast themes, in Chromium's emulation and not on Windows itself. test/forced_colors.mjs measures the main parts' contrast from pictures, and slow/every_part.sh does that for every kind of part.
 - The sound. test/sound.mjs plays the built page in Chromium, and measures its pitch and level. test/playback.mjs does that for takes, up to the longest. test/slow_device.mjs counts the starts of a full take's sound, under slow frames and lost sound. test/no_sound.mjs takes the sound away in four ways. Nobody has judged it by ear yet, and test/pen.mjs uses Chromium's simulated pen.
 
-To run all the checks, use `stet prove --thorough` and `stet test --thorough --scripts`.
+To run all the checks, use `stet prove --thorough`, `stet test --thorough --scripts` and slow/every_part.sh.
 
 ## The code
 

@@ -79,3 +79,20 @@ kbd { margin-inline: 1px; padding: 0 0.3em; font: inherit; font-size: 0.75rem; }
   .findings > .map { order: 1; }
   .findings > .slow-motion { order: 2; }
 }
+
+/* A high-contrast theme wipes out backgrounds and shadows, and leaves a drawing's colors alone. So
+   these become the theme's own, for all but the cello, which is a picture on its own dark ground.
+   Each view's sheet then keeps the marks that it paints as backgrounds. */
+@media (forced-colors: active) {
+  .panel, .gauges {
+    --ivory: CanvasText;
+    --faint: CanvasText;
+    --well: Canvas;
+    --line: CanvasText;
+    --clean: CanvasText;
+    --whistle: CanvasText;
+    --crunch: CanvasText;
+    --tone: CanvasText;
+  }
+  button.primary { border-color: Highlight; border-width: 2px; }
+}

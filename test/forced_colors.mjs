@@ -2,7 +2,6 @@
 // Looks at the built page in high-contrast themes, which a page test can't turn on.
 // With EVERY_PART set, as slow/every_part.sh does, it also looks at all the parts that it doesn't name.
 import assert from "node:assert/strict"
-import { setTimeout as sleep } from "node:timers/promises"
 import { withTab } from "./support/chromium.mjs"
 import { addInk, callInk, contrastOf } from "./support/ink.mjs"
 
@@ -19,12 +18,19 @@ await withTab(process.env.SITE, async (url, send) => {
     features: theme ? [{ name: "forced-colors", value: "active" }, { name: "prefers-color-scheme", value: theme }] : [],
   })
 
-  async function bowUntil(arrow, ...selectors) {
-    await key("keyDown", arrow)
-    await holdAt(...selectors)
+  // Draws whole bows to and fro, and holds the page as soon as it shows all of these.
+  let turn = 0
+  async function bowUntil(...selectors) {
+    const turnBow = () => key("keyDown", turn++ % 2 ? "ArrowLeft" : "ArrowRight")
+    await turnBow()
+    const timer = setInterval(turnBow, 3_000)
+    await holdAt(...selectors).finally(() => clearInterval(timer))
+  }
+
+  async function liftBow() {
+    for (const arrow of ["ArrowLeft", "ArrowRight"]) await key("keyUp", arrow)
+    await holdAt(".lifted", ".verdict:not([data-tone])")
     await release()
-    await sleep(300)
-    await key("keyUp", arrow)
   }
 
   async function changePressure(steps) {
@@ -62,13 +68,13 @@ await withTab(process.env.SITE, async (url, send) => {
   await holdAt(".stage")
   await release()
 
-  await bowUntil("ArrowRight", ".band[data-tone=clean]")
-  await changePressure(-9)
-  await bowUntil("ArrowLeft", ".band[data-tone=whistle]", ".run-out")
-  await changePressure(16)
-  await bowUntil("ArrowRight", ".band[data-tone=crunch]")
-  await holdAt(".lifted", ".verdict:not([data-tone])")
-  await release()
+  for (const [steps, tone] of [[0, "clean"], [-9, "whistle"], [16, "crunch"]]) {
+    await changePressure(steps)
+    await bowUntil(`.band[data-tone=${tone}]`, ".run-out", ".hair.low")
+    await release()
+    await liftBow()
+  }
+
   await click("Twinkle, Twinkle")
   await key("keyDown", "KeyE")
   await holdAt(".key[aria-pressed=true]")
@@ -85,24 +91,19 @@ await withTab(process.env.SITE, async (url, send) => {
 
   await key("keyUp", "KeyE")
   await changePressure(-7)
-  await key("keyDown", "ArrowLeft")
-  await holdAt(".played", ".verdict[data-tone=clean]")
+  await bowUntil(".played", ".verdict[data-tone=clean]")
   await look("in a tune", [[".tune li:first-child", "class", "played"], [".speed .bar div", "shape"], [".slip", "shape"]])
 
   await click("Make it sing")
-  await bowUntil("ArrowLeft", ".hair.low")
-  await key("keyDown", "ArrowRight")
-  await holdAt("progress:not([value='0'], [value^='1'], [value^='2'])")
+  await bowUntil("progress:not([value='0'], [value^='1'], [value^='2'])")
   await look("in a lesson", [["progress", "shape"], [".step[aria-pressed=true]", "text"]])
-  await bowUntil("ArrowRight", ".hair.low")
-  await key("keyDown", "ArrowLeft")
-  await holdAt(".lesson.done", ".hair.low")
+  await bowUntil(".lesson.done", ".hair.low")
   await look("once it's passed", [[".step.passed", "text"], [".task .primary", "text"]])
 
-  await key("keyUp", "ArrowLeft")
+  await liftBow()
+  await click("Hear it again")
   await run(`document.querySelector(".strip").focus()`)
   await key("keyDown", "ArrowUp")
-  await click("Hear it again")
   await holdAt(".playhead", ".sight", ".verdict[data-tone]")
   await look("in playback", [[".playhead", "shape"], [".picker", "shape"], [".sight circle", "shape"]])
 

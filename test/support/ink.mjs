@@ -29,6 +29,9 @@ export function addInk() {
     },
   }
 
+  // A verdict that lasted one frame has too little room for its pattern.
+  const widest = selector =>
+    [...document.querySelectorAll(selector)].reduce((best, it) => it.clientWidth > best.clientWidth ? it : best)
   const wordsOf = element => [...element.childNodes].find(node => node.nodeType === Node.TEXT_NODE && node.data.trim())
   const ratio = (a, b) => (Math.max(a, b) + 0.05) / (Math.min(a, b) + 0.05)
 
@@ -59,25 +62,26 @@ export function addInk() {
       return [...(document.querySelector("dialog[open]") ?? document.querySelector("main")).querySelectorAll("*")].flatMap(element => {
         const kind = [element.parentElement.parentElement, element.parentElement, element].map(nameOf).join(" ")
         const { width, height } = element.getBoundingClientRect()
-        if (kindsSeen.has(kind) || width + height === 0 || element.closest(":disabled")) return []
-        kindsSeen.add(kind)
+        if (width + height === 0 || element.closest(":disabled")) return []
         element.dataset.kind = kind
+        if (kindsSeen.has(kind)) return []
+        kindsSeen.add(kind)
         const selector = `[data-kind="${kind}"]`
         const classes = element.closest("svg") ? [] : [...element.classList].map(name => [selector, "class", name])
         return [[selector, wordsOf(element) ? "text" : "shape"], ...classes]
       })
     },
     boxOf(selector) {
-      const { x, y, width, height } = document.querySelector(selector).getBoundingClientRect()
+      const { x, y, width, height } = widest(selector).getBoundingClientRect()
       return { x: Math.floor(x) - 4, y: Math.floor(y) - 4, width: Math.ceil(width) + 8, height: Math.ceil(height) + 8 }
     },
     boxOfText(selector) {
       const range = new Range()
-      range.selectNode(wordsOf(document.querySelector(selector)))
+      range.selectNode(wordsOf(widest(selector)))
       const { x, y, width, height } = range.getClientRects()[0]
       return { x, y, width: Math.max(width, 1), height }
     },
-    erase(selector, what, name) { this.restore = erasers[what](document.querySelector(selector), name) },
+    erase(selector, what, name) { this.restore = erasers[what](widest(selector), name) },
 
     // Both give WCAG's ratio, and pass over the three most extreme pixels so that a speck doesn't count.
     async contrastWithin(picture) {
@@ -94,7 +98,7 @@ export function addInk() {
 export async function callInk(send, method, ...args) {
   const expression = `ink.${method}(...${JSON.stringify(args)})`
   const { result, exceptionDetails } = await send("Runtime.evaluate", { expression, returnByValue: true, awaitPromise: true })
-  if (exceptionDetails) throw Error(result.description)
+  if (exceptionDetails) throw Error(exceptionDetails.text)
   return result.value
 }
 

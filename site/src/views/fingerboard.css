@@ -44,3 +44,17 @@ label { font-size: 0.8125rem; }
   .key { height: 2.5rem; }
   .key span { justify-content: center; width: 2rem; height: 2rem; padding: 0; border-radius: 50%; }
 }
+
+@media (forced-colors: active) {
+  .board { forced-color-adjust: none; background: Canvas; }
+  .course { --wire: color-mix(in srgb, CanvasText 30%, Canvas); }
+  .course.bowed { --wire: CanvasText; }
+  .key { border: none; }
+  .key:first-child { border-right-color: CanvasText; }
+  .key span { background: Canvas; color: CanvasText; }
+  .key small { background: none; opacity: 1; }
+  .key[aria-pressed="true"] span { background: Canvas; box-shadow: inset 0 0 0 3px Highlight; }
+
+  /* Highlight may be translucent, and the string would show through the letter. */
+  .key.sounding span { background: linear-gradient(Highlight 0 0) Canvas; color: HighlightText; }
+}

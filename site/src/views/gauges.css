@@ -30,3 +30,8 @@
 @media (width < 46rem) {
   .gauges { grid-template-columns: 1fr 1fr; row-gap: 0.1rem; padding-block: 0.3rem; }
 }
+
+@media (forced-colors: active) {
+  .bar { forced-color-adjust: none; background: Canvas; outline: 1px solid CanvasText; }
+  .low .bar div { background: Highlight; }
+}

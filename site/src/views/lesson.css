@@ -50,3 +50,13 @@ progress { width: 16.8rem; margin: 0; }
   .tune, progress { gap: 1px; width: 100%; }
   .tune small { display: none; }
 }
+
+@media (forced-colors: active) {
+  .lesson.done { outline: 2px solid Highlight; }
+  .step[aria-pressed="true"] { border-color: Highlight; background: Highlight; color: HighlightText; }
+  progress { forced-color-adjust: none; appearance: none; height: 6px; background: Canvas; outline: 1px solid CanvasText; }
+  progress::-webkit-progress-value { background: CanvasText; }
+  progress::-moz-progress-bar { background: CanvasText; }
+  .tune .played { forced-color-adjust: none; background: CanvasText; color: Canvas; }
+  .tune .next { outline: 2px solid Highlight; }
+}

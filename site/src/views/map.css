@@ -18,3 +18,10 @@ footer button { margin-left: auto; }
 .legend[data-tone="clean"]::before { content: "■"; }
 .legend[data-tone="whistle"]::before { content: "○"; }
 .legend[data-tone="crunch"]::before { content: "×"; }
+
+@media (forced-colors: active) {
+  .ground { stroke: CanvasText; }
+  .grid { stroke: CanvasText; opacity: 0.25; }
+  .cursor, .sight { stroke: Highlight; filter: none; }
+  .mark rect { animation: none; }
+}

@@ -17,3 +17,9 @@ text { fill: var(--faint); font-size: 11px; }
 .hold circle { fill: var(--tone); stroke-width: 2; }
 .slipping circle { fill: var(--well); stroke: #fff; }
 .slipping text { fill: #fff; font-weight: 700; }
+
+@media (forced-colors: active) {
+  .still, .hair { stroke: GrayText; }
+  .end, .slipping circle { stroke: CanvasText; }
+  .arrow, .slipping text { fill: CanvasText; }
+}

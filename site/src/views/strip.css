@@ -42,3 +42,11 @@
 .swatches li { display: flex; align-items: center; gap: 0.25rem; margin: 0; }
 .swatch { width: 12px; height: 12px; }
 .swatch[data-tone="crunch"] { background-size: 100% 100%; }
+
+@media (forced-colors: active) {
+  .window { outline: 1px solid; }
+  .bowed-note { border-left: 1px solid; }
+  .band, .run-out, .swatch, .picker, .playhead { forced-color-adjust: none; }
+  .strip .picker { border-color: Highlight; background: Canvas; outline-color: Canvas; }
+  .strip .playhead { background: Highlight; outline-color: Canvas; }
+}

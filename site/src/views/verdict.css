@@ -21,3 +21,7 @@ text { fill: var(--faint); stroke: var(--well); stroke-width: 8; paint-order: st
   .verdict .headline, .rate strong { font-size: 1.4rem; line-height: 1.1; }
   .rate span { width: auto; }
 }
+
+@media (forced-colors: active) {
+  .vibration { stroke: GrayText; }
+}
