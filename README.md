@@ -2,7 +2,7 @@
 
 Draw a bow across a simulated cello string that can sing, whistle or crunch, and see where the good tone lies. No real cello was recorded. The page works out the string sticking to the hair and slipping, 48,000 times a second, and you hear the same slips that it counts. It draws the string in slow motion, maps the combinations that have sung, and has nine short lessons, each of which it can play for you. It keeps what you just played as a take, to look at, hear again and see in slow motion.
 
-It's written in Stet, whose pages are experimental. It has only been tried in Chromium, and its sound needs https or localhost. Where it can't make sound, it says so and goes on judging in silence.
+It's written in Stet, whose pages are experimental. It has only been tried in Chromium, and its sound needs https or localhost. Where it can't make sound, it says so and goes on judging in silence. With an audio buffer of 0.16 seconds or more, the sound is taken to have stalled between buffers, so a lesson that needs a held tone can't be passed and the map may miss marks. The page gives no warning of that. Buffers of up to 0.15 seconds work.
 
     stet run --watch    # serves the page
     stet release        # writes the site to site/dist
@@ -14,7 +14,7 @@ It's written in Stet, whose pages are experimental. It has only been tried in Ch
 | Bow | Drag sideways on the cello. Or hold ← or →, with Shift for a slow bow. If several are held, the newest arrow moves it. There's 60 cm of hair, and then you have to turn back. |
 | Distance | Press on the cello, or drag, lower to come nearer the bridge. Or use the slider. ↑ and ↓ move that slider only when you reach it by Tab. After a click, drag or touch there, they still set the pressure. |
 | Pressure | Use ↑ and ↓, the slider, or the wheel over the cello. A pen sets it by how hard you press. |
-| Notes | The rows that begin at Z, A, Q and 1 are the C, G, D and A strings. The first key is the open string, and each one after it is a semitone higher. You can also hold a note by touch, or click to pin a finger there until you click again, change strings or press "Show me". |
+| Notes | The rows that begin at Z, A, Q and 1 are the C, G, D and A strings. The first key is the open string, and each one after it is a semitone higher. The keys go by their places on a US keyboard, whatever is printed on yours. You can also hold a note by touch, or click to pin a finger there until you click again, change strings or press "Show me". |
 | Your take | The strip shows each note, with → for a down-bow or ← for an up-bow, over its verdicts: solid for clean, dots for a whistle, crosses for a crunch and a thin line for none. A flag is where the bow ran out. Click or touch it to pick a moment, which the slow motion then shows. Or Tab to it, and use ← and → for a tenth of a second, with Shift for one frame, ↓ and ↑ for a note, or Home and End. Esc drops the pick, and gives the arrows back to the bow. "Hear it again" plays it. |
 
 ## The rules that it keeps
@@ -45,7 +45,7 @@ All the strings and notes share one map, and pressure is scaled so that the stri
 
 ## What's proved
 
-These hold for every input, in any call that returns, and none depends on a check at run time. The numbers are those of the rules. No proof covers how the page reads your hands, how the string moves, or what you see and hear. The claims in site/src/app.stet and state/ also rely on Stet's experimental model of a page.
+These hold for every input, in any call that returns, and none depends on a check at run time. The numbers are those of the rules. No proof covers how the string moves, or what you see and hear, or, but for 16, how the page reads your hands. The claims in site/src/app.stet, state/ and views/ also rely on Stet's experimental model of a page.
 
 Here, a *stroke* is the bow moving on the string, the *count* is the record of a note's recent slips, and a *moment* is one frame of a take.
 
@@ -69,7 +69,7 @@ Here, a *stroke* is the bow moving on the string, the *count* is the record of a
    - The map and the lessons go by the tone and note of the latest count, and the bow as it is now. They get no tone from the teacher's slips, while the teacher or a take plays, or while the sound is taken to have stalled.
    - A lesson only moves on for the tone that it asks for. A held tone has to be unbroken and near enough to the bridge, and a tune goes one clean note at a time, never twice in a row on the same count. The note needs the right pitch but may be on any string, even in "Cross the strings".
 
-Rules 7 to 9 have no claims of their own. For takes:
+Rules 7, 8 and 17 have no claims of their own, and rule 9's are under 16. For takes:
 
 10. **The take.**
     - It begins with a stroke, and ends exactly when the moments since the last one add up to three seconds, unless it's told to end.
@@ -78,13 +78,16 @@ Rules 7 to 9 have no claims of their own. For takes:
 11. **Its verdicts and notes.**
     - Every moment comes from the simulated cello, and never from the teacher's playing. Its verdict is judged from that cello's count, and goes with the note and the stroke that were counted. A rest has no verdict.
     - Each moment is in just one note or rest, and a new one begins exactly where the note or the bow's direction changes, or the bow starts or stops.
-12. **The summary.** Given how long each note had each verdict, the number that sang, the fault, its note and "nothing to correct" are just as rule 12 says. There's no count or praise exactly when no note has a verdict, and "nothing to correct" needs a note that was clean. No note is blamed for a fault that it never had.
+12. **The summary.** Given how long each note had each verdict, the number that sang, the fault, its note and "nothing to correct" are just as rule 12 says. There's nothing to sum up exactly when no note has a verdict, and "nothing to correct" needs some note to have had a clean one. No note is blamed for a fault that it never had.
 13. **Hearing a take.** No moment enters a take during playback, or while the teacher plays. For the map and the lessons, see 6.
 14. **Playback.** Starting it leaves your pressure, distance and vibrato as they were, and your fingers too, unless the teacher had them.
 15. **The slow motion.**
     - Each moment keeps the bowed string as it stood. A moment of a note is named for its own note, with just the verdict that its slips gave, and a rest isn't shown. That doesn't cover the moving picture. The verdict is for the 0.15 seconds before, and the picture runs on after, so where the tone is changing they can disagree.
     - When it follows playing, the note and tone that it names change exactly when new ones have lasted a quarter of a second. The time in its label changes with them.
     - Moving it on by a frame doesn't change the take, the bow, the fingers, vibrato or the lesson's progress, and neither marks nor clears the map.
+16. **The settings.**
+    - Asking for a pressure or a distance, as the keys, wheel, sliders and pointer do, changes nothing while the teacher or a take plays. Otherwise it sets just that one, within its limits.
+    - Moving a pointer over the cello changes neither, unless that pointer is the one that's moving the bow.
 
 A pen's force becomes the nearest percent of pressure, and at least 5%. A pen with no force gives none.
 
@@ -93,10 +96,11 @@ A pen's force becomes the nearest percent of pressure, and at least 5%. A pen wi
 - The physics: that every note sings in tune, that speed, pressure and distance each matter, that a steady stroke that's too light is never told to press less, and that following the advice leads to a clean tone. A string glides to what it's told over about 12 ms, and no proof follows it there.
 - That the counter is told just when the bowed string slips, sample by sample. Each note's frequency, and that vibrato stays inside rule 1's leeway, are tested for all 32 notes.
 - Turning keys, touches, clicks and a pen into held fingers and moves of the bow. That includes where a press sets the bow down, which of several holders moves it, and how many pixels make 5 mm.
+- Which control asks for which setting, including who gets ↑ and ↓, and that "Show me" leaves the teacher's. One test uses them all at random, beside its own account of the gauges.
 - The work of each frame: passing on the gesture, the count and the time, noticing that the audio thread has stalled, and showing no verdict then.
 - That a tune does move on, that only a finished lesson counts as passed, and that marks and passes are saved.
 - For a take: passing each moment on, ending it for "Show me", playback or three seconds in another tab, handing each note's moments to the summary, and marking where the bow ran out.
-- Picking, and that it changes nothing. Where playback starts, what follows it, what ends it, and that your settings stay as they were while it runs.
+- Picking, including steps by notes, and that it changes nothing. Where playback starts, what follows it, what ends it, and that your settings stay as they were while it runs.
 - For the slow motion: choosing between the pick, playback, the teacher and the live film, giving each its string and time, and that a film has its moment's finger, bow and slips.
 - The words, the controls, the figures and the drawings, by page tests.
 - High-contrast themes, in Chromium's emulation and not on Windows itself. test/forced_colors.mjs measures the main parts' contrast from pictures, and slow/every_part.sh does that for every kind of part.

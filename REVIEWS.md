@@ -1,5 +1,7 @@
 # Reviews
 
+Each is as it was written. Both bugs have since been fixed, and the questions for the owner have been settled as README.md now says.
+
 ## 2027-01-08, at 4af444d
 
 One small bug, which needs a slow device. I saw no lost data, no panic and no verdict against the rules.

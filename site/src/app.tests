@@ -18,6 +18,7 @@ test "opening the help lets go of the cello, and keys play nothing until it's cl
   expect text_of(tab, "dialog h2") == "How to play|Why a string sings|Your take"
   expect tab.has_text(css("dialog"), "The slow motion follows the take")
   expect tab.has_text(css("dialog"), "only when you reach it by Tab")
+  expect tab.has_text(css("dialog"), "by their places on a US keyboard")
   tab.key_down("e")
   tab.click("Back to the cello")
   expect text_of(tab, ".note, .headline") == "D3 147 Hz|Bow lifted"

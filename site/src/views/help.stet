@@ -37,7 +37,10 @@ view Controls() {
     <dt>"Pressure"</dt>
     <dd>"Use ↑ and ↓, the slider, or the wheel over the cello."</dd>
     <dt>"Notes"</dt>
-    <dd>"Z, A, Q and 1 choose a string. Hold the keys to their right to put fingers on it."</dd>
+    <dd>
+      "Z, A, Q and 1 choose a string. Hold the keys to their right to put fingers on it. These go "
+      "by their places on a US keyboard, whatever is printed on yours."
+    </dd>
   </dl>
 }
 
