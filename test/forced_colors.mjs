@@ -2,18 +2,16 @@
 // Looks at the built page in high-contrast themes, which a page test can't turn on.
 // With EVERY_PART set, as slow/every_part.sh does, it also looks at all the parts that it doesn't name.
 import assert from "node:assert/strict"
-import { withTab } from "./support/chromium.mjs"
 import { addInk, callInk, contrastOf } from "./support/ink.mjs"
+import { withPage } from "./support/page.mjs"
 
 const plain = 3
 const tones = ["clean", "whistle", "crunch", "none"]
 
-await withTab(process.env.SITE, async (url, send) => {
-  const key = (type, code) => send("Input.dispatchKeyEvent", { type, code, key: code })
-  const run = expression => send("Runtime.evaluate", { expression, userGesture: true })
-  const click = name => run(`[...document.querySelectorAll("button")].find(it => (it.title || it.textContent) === "${name}").click()`)
-  const holdAt = (...selectors) => callInk(send, "holdAt", selectors)
-  const release = () => callInk(send, "release")
+await withPage({ prepare: addInk, size: { width: 1366, height: 900 }, timeout: 600_000 }, async page => {
+  const { send, key, click, focus } = page
+  const holdAt = (...selectors) => callInk(page, "holdAt", selectors)
+  const release = () => callInk(page, "release")
   const setTheme = theme => send("Emulation.setEmulatedMedia", {
     features: theme ? [{ name: "forced-colors", value: "active" }, { name: "prefers-color-scheme", value: theme }] : [],
   })
@@ -41,8 +39,8 @@ await withTab(process.env.SITE, async (url, send) => {
   async function otherPlainParts() {
     await setTheme(undefined)
     const parts = []
-    for (const part of await callInk(send, "newParts")) {
-      if (await contrastOf(send, part) >= plain) parts.push(part)
+    for (const part of await callInk(page, "newParts")) {
+      if (await contrastOf(page, part) >= plain) parts.push(part)
     }
     return parts
   }
@@ -53,20 +51,13 @@ await withTab(process.env.SITE, async (url, send) => {
     for (const theme of ["dark", "light"]) {
       await setTheme(theme)
       for (const part of parts) {
-        const contrast = await contrastOf(send, part)
+        const contrast = await contrastOf(page, part)
         if (contrast < plain) faint.push(`${when}, ${theme}: ${part.join(" ")} has a contrast of ${contrast.toFixed(1)}`)
       }
     }
     console.log(`looked at ${parts.length} parts ${when}`)
     await release()
   }
-
-  await send("Page.enable")
-  await send("Page.addScriptToEvaluateOnNewDocument", { source: `(${addInk})()` })
-  await send("Emulation.setDeviceMetricsOverride", { width: 1366, height: 900, deviceScaleFactor: 1, mobile: false })
-  await send("Page.navigate", { url })
-  await holdAt(".stage")
-  await release()
 
   for (const [steps, tone] of [[0, "clean"], [-9, "whistle"], [16, "crunch"]]) {
     await changePressure(steps)
@@ -102,7 +93,7 @@ await withTab(process.env.SITE, async (url, send) => {
 
   await liftBow()
   await click("Hear it again")
-  await run(`document.querySelector(".strip").focus()`)
+  await focus(".strip")
   await key("keyDown", "ArrowUp")
   await holdAt(".playhead", ".sight", ".verdict[data-tone]")
   await look("in playback", [[".playhead", "shape"], [".picker", "shape"], [".sight circle", "shape"]])
@@ -111,4 +102,4 @@ await withTab(process.env.SITE, async (url, send) => {
   await holdAt("dialog[open]")
   await look("in Help", [["dialog dt[data-tone]", "text"]])
   assert(faint.length === 0, `these are too faint:\n${faint.join("\n")}`)
-}, 600_000)
+})

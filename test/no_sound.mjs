@@ -1,8 +1,7 @@
 #!/usr/bin/env node
 // Plays the built page in browsers that can't make its sound, which a page test can't arrange.
-import assert from "node:assert/strict"
 import { setTimeout as sleep } from "node:timers/promises"
-import { withTab } from "./support/chromium.mjs"
+import { expectSoon, withPage } from "./support/page.mjs"
 
 const faults = {
   "no audio thread": "delete window.AudioWorkletNode; delete BaseAudioContext.prototype.audioWorklet",
@@ -11,45 +10,22 @@ const faults = {
   "no Web Audio": "delete window.AudioContext",
 }
 
-// This runs in the page.
-function readPage() {
-  const parts = document.querySelectorAll(".masthead :is(button, .badge), .for-mouse, .playback-sign, .headline, [role=alert]")
-  return [...parts].map(part => part.textContent).filter(Boolean).join("|")
-}
+for (const [fault, prepare] of Object.entries(faults)) {
+  await withPage({ prepare }, async ({ key, click, focus, textOf, readFilm }) => {
+    const readPage = () => textOf(".masthead :is(button, .badge), .for-mouse, .playback-sign, .headline, [role=alert]:not(:empty)")
 
-// So does this.
-function readFilm() {
-  return document.querySelector(".subject").textContent
-}
-
-for (const [fault, source] of Object.entries(faults)) {
-  await withTab(process.env.SITE, async (url, send) => {
-    const arrow = type => send("Input.dispatchKeyEvent", { type, code: "ArrowRight", key: "ArrowRight" })
-
-    async function expect(wanted, read = readPage) {
-      let reading
-      for (let tries = 0; reading !== wanted && tries < 250; tries++) {
-        await sleep(100)
-        reading = (await send("Runtime.evaluate", { expression: `(${read})()` })).result.value
-      }
-      assert.equal(`${fault}: ${reading}`, `${fault}: ${wanted}`)
-    }
-
-    await send("Page.enable")
-    await send("Page.addScriptToEvaluateOnNewDocument", { source })
-    await send("Page.navigate", { url })
-    await expect("Help|Mute|← Press on the cello and drag →|Bow lifted")
-    await arrow("keyDown")
-    await expect("Help|No sound here|Clean")
+    console.log(`with ${fault}:`)
+    await expectSoon("it invites a stroke", readPage, "Help|Mute|← Press on the cello and drag →|Bow lifted")
+    await key("keyDown", "ArrowRight")
+    await expectSoon("it says that there's no sound, and goes on judging", readPage, "Help|No sound here|Clean")
     await sleep(800)
-    await arrow("keyUp")
-    await expect("Help|No sound here|Bow lifted")
-    await send("Runtime.evaluate", { expression: `document.querySelector(".review header button").click()` })
-    await expect("Help|No sound here|Playback of your take|Clean")
-    await expect("Help|No sound here|Bow lifted")
-    await send("Runtime.evaluate", { expression: `document.querySelector(".strip").focus()` })
-    for (let step = 0; step < 5; step++) await arrow("keyDown")
-    await expect("Your D3 at 0.5 s, 294 times slower", readFilm)
-    console.log(`ok: with ${fault}, the page says so, goes on judging, and plays and films a take silently`)
+    await key("keyUp", "ArrowRight")
+    await expectSoon("the stroke ends", readPage, "Help|No sound here|Bow lifted")
+    await click("Hear it again")
+    await expectSoon("the take plays silently", readPage, "Help|No sound here|Playback of your take|Clean")
+    await expectSoon("playback ends", readPage, "Help|No sound here|Bow lifted")
+    await focus(".strip")
+    for (let step = 0; step < 5; step++) await key("keyDown", "ArrowRight")
+    await expectSoon("a pick is filmed", readFilm, ({ label }) => label === "Your D3 at 0.5 s, 294 times slower")
   })
 }

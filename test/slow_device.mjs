@@ -2,7 +2,7 @@
 // Plays the longest take again on a page that draws slowly, and counts the starts of its sound.
 import assert from "node:assert/strict"
 import { setTimeout as sleep } from "node:timers/promises"
-import { withTab } from "./support/chromium.mjs"
+import { withPage } from "./support/page.mjs"
 
 // This runs in the page. It notes each start of a take's sound, and defines `look`.
 function watchTape() {
@@ -36,17 +36,11 @@ async function holdUpFrames(times) {
   }
 }
 
-await withTab(process.env.SITE, async (url, send) => {
-  const key = (type, code) => send("Input.dispatchKeyEvent", { type, code, key: code })
-  const run = async expression =>
-    (await send("Runtime.evaluate", { expression, returnByValue: true, awaitPromise: true, userGesture: true })).result.value
-  const click = name => run(`[...document.querySelectorAll("button")].find(it => it.textContent === "${name}").click()`)
-  const duration = () => run(`document.querySelector(".duration")?.textContent`)
-
+await withPage({ prepare: watchTape }, async ({ send, run, click, bowFullTake }) => {
   // The picture is only ever as new as its last frame, so it's held to what was heard before that.
   async function expectInStep(what, starts) {
     const before = await run("look()")
-    await run("(async () => { for (let frame = 0; frame < 2; frame++) await new Promise(requestAnimationFrame) })()")
+    await run("waitForFrames(2)")
     const after = await run("look()")
     const seen = `${what}: ${JSON.stringify({ before, after })}`
     assert.equal(after.starts.length, starts, seen)
@@ -55,15 +49,7 @@ await withTab(process.env.SITE, async (url, send) => {
     return after
   }
 
-  await send("Page.enable")
-  await send("Page.addScriptToEvaluateOnNewDocument", { source: `(${watchTape})()` })
-  await send("Page.navigate", { url })
-  for (let turn = 0; turn < 16 || await duration() !== "30.0 s"; turn++) {
-    assert(turn < 30, "the take reaches 30 seconds")
-    await key("keyDown", turn % 2 ? "ArrowLeft" : "ArrowRight")
-    await sleep(2_000)
-  }
-
+  await bowFullTake()
   await send("Emulation.setCPUThrottlingRate", { rate: 12 })
   await click("Hear it again")
   await sleep(5_000)
@@ -77,7 +63,7 @@ await withTab(process.env.SITE, async (url, send) => {
 
   await send("Emulation.setCPUThrottlingRate", { rate: 1 })
   await click("Hear it again")
-  await run(`(${holdUpFrames})([400, 0, 30, 1100, 260, 0, 120, 600])`)
+  await run(holdUpFrames, [400, 0, 30, 1100, 260, 0, 120, 600])
   await expectInStep("frames of any length leave it in one piece", 2)
 
   // A device can also stop taking sound with no word of it, and then only the audio clock stops.
@@ -85,13 +71,13 @@ await withTab(process.env.SITE, async (url, send) => {
   for (const [loss, state] of [["is taken away", "suspended"], ["stalls", "running"]]) {
     await run(`Object.defineProperty(audio, "state", { value: "${state}", configurable: true }); audio.suspend()`)
     // The picture waits for a stalled sound until that's taken to have stopped.
-    if (state === "running") await run(`(${holdUpFrames})([100, 100, 100])`)
+    if (state === "running") await run(holdUpFrames, [100, 100, 100])
     const left = await run("look()")
-    await run(`(${holdUpFrames})([300, 0, 400, 0, 0])`)
+    await run(holdUpFrames, [300, 0, 400, 0, 0])
     const silent = await run("look()")
     assert(silent.shown > left.shown + 1, `the picture goes on while the sound ${loss}`)
     await run("delete audio.state; audio.resume()")
-    await run(`(${holdUpFrames})([300, 0, 0])`)
+    await run(holdUpFrames, [300, 0, 0])
     const back = await expectInStep(`sound that ${loss} rejoins just once`, ++starts)
     assert(silent.shown - 0.01 <= back.starts.at(-1) && back.starts.at(-1) <= back.shown + 0.01, "it rejoins the picture")
   }

@@ -95,22 +95,17 @@ export function addInk() {
   }
 }
 
-export async function callInk(send, method, ...args) {
-  const expression = `ink.${method}(...${JSON.stringify(args)})`
-  const { result, exceptionDetails } = await send("Runtime.evaluate", { expression, returnByValue: true, awaitPromise: true })
-  if (exceptionDetails) throw Error(exceptionDetails.text)
-  return result.value
-}
+export const callInk = (page, method, ...args) => page.run((method, args) => ink[method](...args), method, args)
 
 // A part is a selector, and then "text", "shape", or "class" and its name. Text is compared with
 // what's behind it, and anything else with the page as it would be without it.
-export async function contrastOf(send, [selector, what, name]) {
-  const clip = { ...await callInk(send, what === "text" ? "boxOfText" : "boxOf", selector), scale: 1 }
-  const picture = async () => (await send("Page.captureScreenshot", { clip, optimizeForSpeed: true })).data
+export async function contrastOf(page, [selector, what, name]) {
+  const clip = { ...await callInk(page, what === "text" ? "boxOfText" : "boxOf", selector), scale: 1 }
+  const picture = async () => (await page.send("Page.captureScreenshot", { clip, optimizeForSpeed: true })).data
   const before = await picture()
-  if (what === "text") return callInk(send, "contrastWithin", before)
-  await callInk(send, "erase", selector, what, name)
+  if (what === "text") return callInk(page, "contrastWithin", before)
+  await callInk(page, "erase", selector, what, name)
   const after = await picture()
-  await callInk(send, "restore")
-  return callInk(send, "contrastBetween", before, after)
+  await callInk(page, "restore")
+  return callInk(page, "contrastBetween", before, after)
 }

@@ -32,9 +32,7 @@ export function addMicrophone() {
   window.listen = () => {
     const samples = new Float32Array(4096)
     analyser?.getFloatTimeDomainData(samples)
-    const headline = document.querySelector(".headline")?.textContent
-    const { notesEarned, hasDroppedReport } = window
     const peak = Math.max(...samples.map(Math.abs))
-    return { headline, notesEarned, hasDroppedReport, peak, hertz: pitchOf(samples), fundamental: shareOfFundamental(samples) }
+    return { peak, hertz: pitchOf(samples), fundamental: shareOfFundamental(samples) }
   }
 }
