@@ -106,6 +106,26 @@ test "whatever ends playback does so at once, with the player's own settings bac
   expect not is_playback(tab) and text_of(tab, ".pressure b, .note, .headline") == after
 }
 
+test "Help, Clear and the Command key end playback, and leave the take and the map alone" {
+  set_time_limit(3m)
+  ending = each("Help", "Clear", "Command")
+  tab = open_with_whole_bow()
+  stroke(tab, "right", 2s)
+  tab.type("Pressure", "30")
+  kept = ".found, .duration, .summary, .bowed-note"
+  before = text_of(tab, kept)
+  tab.click("Hear it again")
+  expect text_of(tab, ".pressure b") == "60%"
+  wait(500ms)
+  if ending == "Command" { tab.key_down("meta") } else { tab.click(ending) }
+  if ending != "Command" {
+    tab.click(if ending == "Help" { "Back to the cello" } else { "Cancel" })
+  }
+
+  expect not is_playback(tab) and text_of(tab, ".pressure b, .found") == "30%|1 combination"
+  expect text_of(tab, kept) == before
+}
+
 test "playback takes the bow from a key or the teacher, and ends the take" {
   set_time_limit(3m)
   is_taught = each(false, true)

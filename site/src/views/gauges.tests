@@ -40,6 +40,17 @@ test "the keys, the slider and the wheel all set the pressure, within its limits
   expect text_of(tab, ".pressure b") == "10%"
 }
 
+test "the wheel saves up small turns" {
+  tab = open_tab("/")
+  for pressure in ["60%", "60%", "60%", "61%"] {
+    tab.scroll_by(stage(), 0.0, -5.0)
+    expect text_of(tab, ".pressure b") == pressure
+  }
+
+  tab.scroll_by(stage(), 0.0, 200.0)
+  expect text_of(tab, ".pressure b") == "51%"
+}
+
 test "the distance slider keeps its own up and down keys" {
   tab = open_tab("/")
   tab.press_in("Distance from the bridge", "up")
@@ -66,6 +77,17 @@ test "up and down move the distance slider once Tab has reached it" {
 
   for _ in 0..3 { tab.press("up") }
   expect text_of(tab, ".pressure b, .distance b") == "60%|6.3 cm"
+}
+
+test "Tab gives the distance slider up and down even after a click, but never left and right" {
+  set_time_limit(2m)
+  tab = open_tab("/")
+  press_slider(tab, "distance", 35.0 / 69.0)
+  for key in ["shift+tab", "tab", "up"] { tab.press(key) }
+  expect text_of(tab, ".pressure b, .distance b") == "60%|6.1 cm"
+  tab.key_down("right")
+  wait(600ms)
+  expect text_of(tab, ".distance b, .speed b") == "6.1 cm|25 cm/s"
 }
 
 test "doing as the page advises makes the string sing" {

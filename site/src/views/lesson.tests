@@ -1,7 +1,7 @@
 import sim { always }
 import test_tabs { becomes_true, css, open_tab, wait }
 
-import ../helpers { press_slider, stage, stroke, text_of }
+import ../helpers { open_with_whole_bow, press_slider, stage, stroke, text_of }
 
 with test_tabs
 
@@ -112,4 +112,39 @@ test "taking the bow from the teacher starts the count again, even in the same d
   expect tab.count(earned) == 0
   expect text_of(tab, ".headline") == "Listening…"
   expect becomes_true(1s, () => tab.count(earned) > 0)
+}
+
+test "each lesson leaves the teacher's pressure and distance, and the player's vibrato" {
+  set_time_limit(3m)
+  tab = open_tab("/")
+  tab.set_frame_rate(20)
+  for (lesson, settings) in [
+    ("Make it whistle", "20%|3.5 cm"),
+    ("Make it crunch", "90%|7.0 cm"),
+    ("Save your bow", "45%|6.0 cm"),
+    ("Sing by the bridge", "70%|3.5 cm"),
+  ] {
+    for button in [lesson, "Show me"] { tab.click(button) }
+    wait(500ms)
+    if lesson == "Make it whistle" { tab.click("Vibrato") }
+    expect tab.is_visible("Stop") and becomes_true(5s, () => tab.is_visible("Show me"))
+    expect text_of(tab, ".pressure b, .distance b") == settings and not tab.is_checked("Vibrato")
+  }
+
+  expect tab.is_visible(css(".promise")) and text_of(tab, ".found") == "0 combinations"
+}
+
+const all_but_the_first = `{"passed":["whistle","crunch","long_bow","near_bridge","open_strings","scale","twinkle","ode_to_joy"]}`
+
+test "a visit opens the first lesson that's left, and passing the last earns a bravo" {
+  set_time_limit(2m)
+  tab = open_with_whole_bow()
+  tab.store(:local, "lessons", all_but_the_first)
+  tab.reload()
+  expect text_of(tab, ".lesson h2, .step") == "Make it sing|1|✓|✓|✓|✓|✓|✓|✓|✓"
+  tab.point_at(stage(), 20.0, 181.0)
+  stroke(tab, "right", 2s)
+  expect text_of(tab, ".task p") == "Bravo! That’s all nine. The cello is yours now."
+  tab.reload()
+  expect text_of(tab, ".lesson h2, .step") == "Make it sing|✓|✓|✓|✓|✓|✓|✓|✓|✓"
 }

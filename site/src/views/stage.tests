@@ -1,7 +1,7 @@
 import sim { always }
 import test_tabs { BrowserTab, becomes_true, css, open_tab, wait }
 
-import ../helpers { drag, set_down, stage, stroke, text_of }
+import ../helpers { drag, open_with_whole_bow, set_down, stage, stroke, text_of }
 
 with test_tabs
 
@@ -250,6 +250,29 @@ test "wherever the pointer went while the bow was busy, only a later sideways mo
   tab.pointer_up()
   expect tab.attribute(css(".bow"), "transform") == place
   tab.point_at(stage(), right_edge, 205.0)
+  expect tab.attribute(css(".bow"), "transform") == "translate(600 0)"
+}
+
+test "the right button doesn't bow, finger or pick" {
+  set_time_limit(2m)
+  tab = open_with_whole_bow()
+  stroke(tab, "right", 1s)
+  tab.point_at(stage(), 300.0, 229.0)
+  always(
+    () => text_of(tab, ".distance b, .headline") == "6.0 cm|Bow lifted",
+    () => tab.right_click(stage()),
+  )
+  tab.right_click("E3 on the D string")
+  tab.right_click(css(".strip"))
+  expect text_of(tab, ".note, .picked") == "D3 147 Hz"
+}
+
+test "even the right button stops the teacher, and brings the bow to the pointer" {
+  tab = open_tab("/")
+  tab.click("Show me")
+  tab.point_at(stage(), right_edge, 229.0)
+  tab.right_click(stage())
+  expect tab.is_visible("Show me") and text_of(tab, ".distance b, .headline") == "6.5 cm|Bow lifted"
   expect tab.attribute(css(".bow"), "transform") == "translate(600 0)"
 }
 

@@ -1,3 +1,4 @@
+import sim { always }
 import test_tabs { BrowserTab, css, wait }
 
 import ../helpers { open_with_whole_bow, pick, play_three_tones, stroke, text_of }
@@ -83,6 +84,38 @@ test "up goes to the middle of the next note, and stays put in the last" {
     tab.press(key)
     expect text_of(tab, ".picked p").cut_text(". ").0 == picked
   }
+}
+
+test "Page Up and Page Down go by notes, and a picked rest is heard from the note after it" {
+  set_time_limit(3m)
+  tab = open_with_whole_bow()
+  stroke(tab, "right", 1s)
+  wait(450ms)
+  tab.press("1")
+  stroke(tab, "left", 1s)
+  tab.press_in("Hear it again", "tab")
+  for (key, picked) in [
+    ("pageup", "D3 down-bow at 0.5 s"),
+    ("pageup", "A3 up-bow at 2.0 s"),
+    ("pagedown", "D3 down-bow at 0.5 s"),
+  ] {
+    tab.press(key)
+    expect text_of(tab, ".picked p").cut_text(". ").0 == picked
+  }
+
+  pick(tab, 1.2)
+  expect text_of(tab, ".picked p").cut_text(". ").0 == "A rest at 1.2 s"
+  always(
+    () => text_of(tab, ".note") == "A3 220 Hz",
+    () => {
+      tab.click("Hear it again")
+      wait(500ms)
+      expect text_of(tab, ".playback-sign, .speed b") == "Playback of your take|25 cm/s"
+      wait(700ms)
+    },
+  )
+
+  expect tab.is_visible("Hear it again")
 }
 
 test "forty seconds of bowing leave the last thirty" {
