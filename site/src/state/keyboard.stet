@@ -52,9 +52,9 @@ pub fn press(event: KeyEvent) {
   } else if arrow_for(event.code) is some(arrow) {
     if not event.repeat { player.take_bow(arrow) }
   } else if event.code == "ArrowUp" {
-    player.set_pressure(player.bow.pressure + pressure_step)
+    player.change_pressure(pressure_step)
   } else if event.code == "ArrowDown" {
-    player.set_pressure(player.bow.pressure - pressure_step)
+    player.change_pressure(-pressure_step)
   } else {
     return
   }

@@ -100,6 +100,8 @@ pub fn set_pressure(pressure: Int) {
   if @can_set_bow { @bow.pressure = pressure.clamp(lightest, heaviest) }
 }
 
+pub fn change_pressure(change: Int) { set_pressure(@bow.pressure + change) }
+
 pub fn set_distance(distance: Int) {
   claim if @driver == Driver.teacher or playback.is_playing {
     @bow == old @bow

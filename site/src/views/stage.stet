@@ -1,85 +1,14 @@
 // The cello from the end of the fingerboard to the bridge, where the pointer draws the bow.
-import ../rules/bow { hair_length, heaviest, pressure_of_pen }
+import ../rules/geometry { bridge_y, center_x, stage_height, stage_width, units_per_millimeter }
 import ../rules/notes { CelloString, Note }
 import ../state/engine
 import ../state/playback
-import ../state/player { Driver }
+import ../state/player
+import ../state/pointer
 import ../state/speaker
-import ./woodwork { bridge_y, center_x, stage_height, stage_width }
-
-// A unit of the drawing is a millimeter of the bow. The cello is drawn larger, to give room to aim.
-const units_per_millimeter = 2.4
-
-// Where the pointer last was, in the drawing's units. It starts where the bow does.
-var pointer_x = center_x
-
-// A trackpad scrolls a pixel at a time, so what's too little to change the pressure is saved up.
-const wheel_pixels_per_percent = 20.0
-var spare_wheel_pixels = 0.0
+import ./woodwork
 
 fn string_x(string: CelloString) -> F64 { center_x + 36.0 * (F64(Int(string)) - 1.5) }
-
-fn micrometers(units: F64) -> Int { (units * 1000.0).to_int_clamped(-hair_length, hair_length) }
-
-fn point_of(event: PointerEvent) -> (F64, F64) {
-  scale = stage_width / event.width
-  (event.x * scale, event.y * scale)
-}
-
-fn carry_bow_to(x: F64) {
-  player.carry_bow_to(hair_length / 2 + micrometers(x - center_x))
-}
-
-fn follow(event: PointerEvent) {
-  // Only the pointer that's drawing the bow can set anything.
-  claim old player.driver == Driver.pointer(event.id)
-    or (player.bow.distance == old player.bow.distance
-      and player.bow.pressure == old player.bow.pressure)
-
-  if player.held_pointer is some(:pointer(id)) and id != event.id { return }
-  x = point_of(event).0
-  travel = x - @pointer_x
-  @pointer_x = x
-  match player.driver {
-    // A stroke can leave the bow hovering away from the pointer, and a press alone mustn't move it.
-    none => if travel != 0.0 { carry_bow_to(x) }
-    some(:pointer(_)) => player.drag_bow(micrometers(travel))
-    else => return
-  }
-
-  lean_on_bow(event)
-}
-
-fn lean_on_bow(event: PointerEvent) {
-  if player.driver != Driver.pointer(event.id) { return }
-  y = point_of(event).1
-  player.set_distance(((bridge_y - y) / units_per_millimeter).round().to_int_clamped())
-  if event.pen and pressure_of_pen(event.pressure) is some(pressure) {
-    player.set_pressure(pressure)
-  }
-}
-
-fn land(event: PointerEvent) {
-  if player.is_watching {
-    player.stop_watching()
-    carry_bow_to(point_of(event).0)
-  }
-
-  if event.button != 0 or player.held_pointer is not none { return }
-  playback.stop()
-  follow(event)
-  player.take_bow(:pointer(event.id))
-  lean_on_bow(event)
-}
-
-fn turn_wheel(event: PointerEvent) {
-  if event.ctrl { return }  // That's a zoom.
-  event.prevent_default()
-  pixels = @spare_wheel_pixels - event.dy
-  change = (pixels / wheel_pixels_per_percent).trunc()
-  @spare_wheel_pixels = pixels - change * wheel_pixels_per_percent
-  player.set_pressure(playback.pose.bow.pressure + change.to_int_clamped(-heaviest, heaviest))
-}
 
 pub view Stage() {
   live bow_y = bridge_y - F64(playback.pose.bow.distance) * units_per_millimeter
@@ -90,11 +19,11 @@ pub view Stage() {
     viewBox="0 0 {stage_width} {stage_height}"
     role="img"
     aria-label="The cello and its bow"
-    on.pointerdown={land(event)}
-    on.pointermove={follow(event)}
-    on.pointerup={player.release_bow(:pointer(event.id))}
-    on.pointercancel={player.release_bow(:pointer(event.id))}
-    on.wheel={turn_wheel(event)}
+    on.pointerdown={pointer.press(event)}
+    on.pointermove={pointer.move(event)}
+    on.pointerup={pointer.release(event)}
+    on.pointercancel={pointer.release(event)}
+    on.wheel={pointer.turn_wheel(event)}
     on.contextmenu={event.prevent_default()}
   >
     <woodwork.Body/>

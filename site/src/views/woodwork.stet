@@ -1,9 +1,5 @@
 // The parts of the picture that never change.
-
-pub const stage_width = 900.0
-pub const stage_height = 386.0
-pub const center_x = 450.0
-pub const bridge_y = 325.0
+import ../rules/geometry { bridge_y, center_x, stage_height, stage_width }
 
 pub view Body() {
   <defs>
