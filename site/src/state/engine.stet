@@ -12,9 +12,11 @@ import ./playback
 import ./player
 import ./practice
 import ./projector
+import ./recital
 import ./recording
 import ./speaker
 import ./survey
+import ./teacher
 
 // These are microseconds with no new samples from the audio thread. After the first, its last
 // report is too old to judge by. After the second, it's taken to have stopped.
@@ -63,13 +65,13 @@ task run_frames {
 // The map and the lessons only count the player's own bowing, by the latest report.
 pub fn own_tone() -> Tone? {
   claim result
-    == (if player.is_watching or playback.is_playing or 150_000 < @silence < 400_000 {
+    == (if teacher.is_playing or playback.is_playing or 150_000 < @silence < 400_000 {
       none
     } else {
       @report.own_tone()
     })
 
-  if player.is_watching or playback.is_playing or @is_stalled { none } else { @report.own_tone() }
+  if recital.is_playing or @is_stalled { none } else { @report.own_tone() }
 }
 
 fn give_credit(elapsed: FrameTime) {

@@ -43,7 +43,7 @@ fn finger_for(code: Str) -> Finger? {
 
 pub fn press(event: KeyEvent) {
   // A Mac doesn't report the keys that come up while Command is down.
-  if event.meta { player.let_go() }
+  if event.meta { player.interrupt() }
   if event.ctrl or event.alt or event.meta { return }
   if event.key == "Tab" { @is_slider_pressed = false }
   player.set_slow(event.shift)

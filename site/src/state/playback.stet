@@ -6,6 +6,7 @@ import ../rules/slips { sample_rate }
 import ./player
 import ./recording
 import ./tape
+import ./teacher
 
 // The audio clock can move in long steps, so the picture may run this far ahead of it.
 const most_lead = sample_rate / 10
@@ -27,9 +28,8 @@ pub fn start() {
   claim player.bow.pressure == old player.bow.pressure
     and player.bow.distance == old player.bow.distance
   claim player.has_vibrato == old player.has_vibrato
-  claim old player.is_watching or player.hand == old player.hand
+  claim old teacher.is_playing or player.hand == old player.hand
 
-  player.stop_watching()
   player.lift_bow()
   recording.end()
   @is_stopped = false

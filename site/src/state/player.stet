@@ -1,10 +1,16 @@
 // What the player's two hands are doing.
+//
+// There are three ways to let go of the bow, each wider than the last: `release_bow` for one of its
+// holders, `lift_bow` for all of them, and `interrupt` for the fingers and any recital as well. To
+// end just what the page is playing, call the `stop` of teacher, playback or recital.
 import ../physics/cello { Gesture, Performer }
 import ../rules/bow { Bow, FrameTime, farthest, heaviest, lightest, nearest }
 import ../rules/demonstration { Move }
 import ../rules/hand { Finger, Hand }
 import ../rules/notes { Note }
 import ./playback
+import ./recital
+import ./teacher
 
 // An arrow key draws the bow at one of these, in millimeters a second.
 const usual_speed = 250
@@ -24,22 +30,17 @@ var holders: List<Driver> = []
 
 pub live driver: Driver? = @holders.last()
 pub live held_pointer: Driver? = @holders.first_where(holder => holder is :pointer(_))
-pub live is_watching = @driver == Driver.teacher
-
-// The gauges show the teacher's or the take's pressure and distance while either plays.
-pub live can_set_bow = not @is_watching and not playback.is_playing
 
 pub fn gesture() -> Gesture {
   claim (result.performer == :teacher) == (@driver == Driver.teacher)
   claim result.hand == @hand and result.stroke == @bow.stroke()
 
-  performer: Performer = if @is_watching { :teacher } else { :player }
+  performer: Performer = if teacher.is_playing { :teacher } else { :player }
   Gesture { performer, hand: @hand, stroke: @bow.stroke(), has_vibrato: @has_vibrato }
 }
 
 pub fn press(finger: Finger) {
-  playback.stop()
-  stop_watching()
+  recital.stop()
 
   // A finger left pinned on another string would pull the bow back there.
   if pinned_note()?.string != finger.note.string { unpin() }
@@ -65,17 +66,17 @@ fn unpin() {
   if pinned_note() is some(note) { @hand.lift(Finger { note, holder: :pin }) }
 }
 
-// During playback the controls show the take's settings, so they leave the player's alone.
+// During playback the switch shows the take's vibrato, so it leaves the player's alone. The teacher
+// has none of their own, and plays with whatever the switch says.
 pub fn set_vibrato(is_on: Bool) {
   if not playback.is_playing { @has_vibrato = is_on }
 }
 
 pub fn take_bow(new_driver: Driver) {
   // The player inherits neither the teacher's fingers nor the bow's speed.
-  claim if old @is_watching { @hand.fingers.is_empty() and @bow.velocity == 0 }
+  claim if old teacher.is_playing { @hand.fingers.is_empty() and @bow.velocity == 0 }
 
-  playback.stop()
-  stop_watching()
+  recital.stop()
   @holders.retain(holder => holder != new_driver)
   if new_driver is :pointer(_) { @holders.insert(0, new_driver) } else { @holders.push(new_driver) }
   @bow.land()
@@ -84,6 +85,20 @@ pub fn take_bow(new_driver: Driver) {
 pub fn release_bow(old_driver: Driver) {
   @holders.retain(holder => holder != old_driver)
   if @holders.is_empty() { @bow.lift() }
+}
+
+// If it's the teacher who has the bow, that stops them, and their finger comes off too.
+pub fn lift_bow() {
+  if teacher.is_playing { @hand.lift_all() }
+  @holders.clear()
+  @bow.lift()
+}
+
+// A pin stays, since it has no release that the page could miss.
+pub fn interrupt() {
+  recital.stop()
+  lift_bow()
+  @hand.lift_unpinned()
 }
 
 pub fn carry_bow_to(place: Int) { @bow.carry_to(place) }
@@ -97,7 +112,7 @@ pub fn set_pressure(pressure: Int) {
     @bow.pressure == max(5, min(pressure, 100)) and @bow.distance == old @bow.distance
   }
 
-  if @can_set_bow { @bow.pressure = pressure.clamp(lightest, heaviest) }
+  if not recital.is_playing { @bow.pressure = pressure.clamp(lightest, heaviest) }
 }
 
 pub fn change_pressure(change: Int) { set_pressure(@bow.pressure + change) }
@@ -109,7 +124,7 @@ pub fn set_distance(distance: Int) {
     @bow.distance == max(25, min(distance, 94)) and @bow.pressure == old @bow.pressure
   }
 
-  if @can_set_bow { @bow.distance = distance.clamp(nearest, farthest) }
+  if not recital.is_playing { @bow.distance = distance.clamp(nearest, farthest) }
 }
 
 pub fn set_slow(is_slow: Bool) {
@@ -135,28 +150,10 @@ pub fn follow_teacher(move: Move) {
   @teacher_velocity = move.stroke.velocity
 }
 
-pub fn stop_watching() {
-  if not @is_watching { return }
-  @hand.lift_all()
-  let_go()
-}
-
-// A pin stays, since it has no release that the page could miss.
-pub fn let_go() {
-  playback.stop()
-  lift_bow()
-  @hand.lift_unpinned()
-}
-
-pub fn lift_bow() {
-  @holders.clear()
-  @bow.lift()
-}
-
 // A key or a button that's released in another window is never reported.
-task let_go_on_leaving {
+task interrupt_on_leaving {
   loop {
     await Window.wait_for(["blur", "visibilitychange"])
-    let_go()
+    interrupt()
   }
 }

@@ -2,6 +2,7 @@
 import ../rules/bow { hair_length, heaviest, pressure_of_pen }
 import ../rules/geometry { bridge_y, center_x, stage_width, units_per_millimeter }
 import ./player { Driver }
+import ./teacher
 
 // A trackpad scrolls a pixel at a time, so what's too little to change the pressure is saved up.
 const wheel_pixels_per_percent = 20.0
@@ -25,8 +26,8 @@ pub fn move(event: PointerEvent) {
 
 pub fn press(event: PointerEvent) {
   // Any button stops the teacher. That comes first, so that the bow is free to come to the pointer.
-  if player.is_watching {
-    player.stop_watching()
+  if teacher.is_playing {
+    teacher.stop()
     carry_bow_to(x_of(event))
   }
 

@@ -7,6 +7,7 @@ import ../rules/bow { FrameTime }
 import ../rules/lessons { Lesson }
 import ./engine
 import ./player
+import ./teacher
 
 data Record { passed: List<Lesson> = [] }
 Record is Json
@@ -22,7 +23,7 @@ task resume {
 }
 
 pub fn open(chosen: Lesson) {
-  player.stop_watching()
+  teacher.stop()
   @lesson = chosen
   @attempt = Attempt(chosen.goal())
 }

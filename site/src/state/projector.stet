@@ -9,6 +9,7 @@ import ../rules/tone { judge }
 import ./playback
 import ./player
 import ./practice
+import ./recital
 import ./recording
 import ./survey
 
@@ -16,16 +17,16 @@ import ./survey
 var latest = Camera(Shot { film: example_film() })
 var picked: Shot? = none
 
-// This follows playback or the teacher, for as long as either plays.
-var guest: Camera? = none
+// This follows a recital, for as long as it plays.
+var recital_camera: Camera? = none
 
-pub live shot = @guest?.shot else @picked else @latest.shot
+pub live shot = @recital_camera?.shot else @picked else @latest.shot
 
 // It begins with the picture that's showing, so no older film flashes up before its first cut.
-task follow_guests {
-  restart on playback.is_playing, player.is_watching
+task follow_recital {
+  restart on recital.source
 
-  @guest = if playback.is_playing or player.is_watching { Camera(@shot) } else { none }
+  @recital_camera = if recital.is_playing { Camera(@shot) } else { none }
 }
 
 fn example_film() -> Film {
@@ -46,8 +47,8 @@ pub fn advance(report: Report, elapsed: FrameTime) {
   @latest.follow(sounding, report.string, none, elapsed)
   if playback.position is some(time) {
     follow_take(time, elapsed)
-  } else if edit @guest is some(guest) {
-    guest.follow(sounding, report.string, none, elapsed)
+  } else if edit @recital_camera is some(camera) {
+    camera.follow(sounding, report.string, none, elapsed)
   }
 
   follow_pick(elapsed)
@@ -57,7 +58,7 @@ fn follow_take(time: Size, elapsed: FrameTime) {
   heard = playback.heard else return
   start = start_of_note(recording.recorder.kept.moments, time)
   sounding = subject_of(heard).map(subject => Subject { ..subject, start })
-  if edit @guest is some(guest) { guest.follow(sounding, heard.string, time, elapsed) }
+  if edit @recital_camera is some(camera) { camera.follow(sounding, heard.string, time, elapsed) }
 }
 
 // A drag can pick several times in a frame, and only the last is worth filming.

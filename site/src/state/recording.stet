@@ -5,6 +5,8 @@ import ../rules/summary { summarize, tallies_of }
 import ../rules/takes { Recorder, closing_seconds }
 import ./playback
 import ./player
+import ./recital
+import ./teacher
 
 pub var recorder = Recorder()
 pub live length = @recorder.kept.length()
@@ -29,10 +31,10 @@ pub fn move_pick(step: Step) {
 pub fn drop_pick() { @picked_time = none }
 
 pub fn observe(take heard: Moment) {
-  claim if player.is_watching or playback.is_playing { identical(@recorder, old @recorder) }
+  claim if teacher.is_playing or playback.is_playing { identical(@recorder, old @recorder) }
 
   // The last of the player's sound can arrive after the take has ended, and mustn't begin another.
-  if player.is_watching or playback.is_playing { return }
+  if recital.is_playing { return }
   if @recorder.add(heard) { drop_pick() }
 }
 

@@ -3,6 +3,7 @@ import ../rules/bow { Bow, farthest, heaviest, lightest, nearest }
 import ../state/keyboard
 import ../state/playback
 import ../state/player
+import ../state/recital
 
 pub fn centimeters_a_second(held: Bow) -> Int { (held.velocity.abs() + 5) / 10 }
 
@@ -22,7 +23,7 @@ pub view Gauges() {
         min={lightest}
         max={heaviest}
         value={playback.pose.bow.pressure}
-        disabled={not player.can_set_bow}
+        disabled={recital.is_playing}
         on.input={player.set_pressure(value)}
       />
     </div>
@@ -35,7 +36,7 @@ pub view Gauges() {
         min={nearest}
         max={farthest}
         value={playback.pose.bow.distance}
-        disabled={not player.can_set_bow}
+        disabled={recital.is_playing}
         on.input={player.set_distance(value)}
         on.pointerdown={keyboard.notice_slider_press()}
         on.keydown.up={keyboard.press_in_slider(event)}

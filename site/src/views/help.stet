@@ -7,7 +7,7 @@ pub view Help() {
 
   fn open() {
     // The page doesn't hear the keys while a dialog is open.
-    player.let_go()
+    player.interrupt()
     @is_open = true
   }
 

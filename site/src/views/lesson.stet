@@ -4,7 +4,6 @@ import icons { Icon }
 import ../rules/lessons { Lesson }
 import ../rules/notes { Note }
 import ../state/keyboard
-import ../state/player
 import ../state/practice
 import ../state/teacher
 
@@ -14,10 +13,10 @@ pub view LessonBar() {
       <h2>{practice.lesson.title}</h2>
       <button
         class="small"
-        on.click={if player.is_watching { player.let_go() } else { teacher.show() }}
+        on.click={if teacher.is_playing { teacher.stop() } else { teacher.show() }}
       >
-        <Icon name={if player.is_watching { icons.square } else { icons.play }}/>
-        if player.is_watching { "Stop" } else { "Show me" }
+        <Icon name={if teacher.is_playing { icons.square } else { icons.play }}/>
+        if teacher.is_playing { "Stop" } else { "Show me" }
       </button>
       <nav aria-label="Lessons">
         for lesson in Lesson.all { <Step lesson={lesson}/> }

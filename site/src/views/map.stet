@@ -16,7 +16,7 @@ action ask_to_clear() {
   skip if running
 
   // The page doesn't hear the keys while a dialog is open.
-  player.let_go()
+  player.interrupt()
   if await dialog.confirm(
     "Clear your map?",
     detail: "Every mark will be erased.",
