@@ -18,24 +18,34 @@ import ./speaker
 import ./survey
 import ./teacher
 
-// These are microseconds with no new samples from the audio thread. After the first, its last
-// report is too old to judge by. After the second, it's taken to have stopped.
-const oldest_report = 150_000
-const longest_silence = 400_000
+// Whether the audio thread is making samples, which it does even when the page is muted. While it's
+// stalled, its last report is too old to judge by. Before it starts and once it has stopped, a
+// silent cello stands in for it.
+pub type AudioThread = running | stalled | stopped
+
+// These are microseconds since the audio thread last made any.
+const stalled_after = 150_000
+const stopped_after = 400_000
+var time_without_samples = stopped_after
+
+pub live audio_thread: AudioThread = if @time_without_samples >= stopped_after {
+  :stopped
+} else if @time_without_samples > stalled_after {
+  :stalled
+} else {
+  :running
+}
+
+var has_failed_to_start = false
+pub live has_no_sound = @has_failed_to_start or (speaker.has_woken and speaker.context is none)
 
 pub var report = Cello().report()
 
-// The slips that the page shows and judges, which in playback are the take's.
+// The slips that the page shows and judges. In playback they're the take's, which no stall affects.
 pub live stretch = playback.heard?.stretch else @report.stretch
-pub live tone = if @is_stale { none } else { judge(@stretch) }
-pub live advice = if @is_stale { none } else { advise(@stretch) }
-pub live has_no_sound = @has_no_audio_thread or (speaker.has_woken and speaker.context is none)
-pub live is_aloud = @silence < longest_silence
-
-var has_no_audio_thread = false
-var silence = longest_silence
-live is_stalled = oldest_report < @silence < longest_silence
-live is_stale = @is_stalled and not playback.is_playing
+live can_judge = playback.is_playing or @audio_thread != :stalled
+pub live tone = if @can_judge { judge(@stretch) } else { none }
+pub live advice = if @can_judge { advise(@stretch) } else { none }
 
 task run_frames {
   var silent_booth: Booth? = none
@@ -50,11 +60,11 @@ task run_frames {
     last_frame = now
 
     player.advance(elapsed)
-    @silence += elapsed
-    silent_booth = if @is_aloud {
-      none
-    } else {
+    @time_without_samples += elapsed
+    silent_booth = if @audio_thread == :stopped {
       play_silently(silent_booth.take() else Booth(), elapsed)
+    } else {
+      none
     }
 
     projector.advance(@report, elapsed)
@@ -65,13 +75,13 @@ task run_frames {
 // The map and the lessons only count the player's own bowing, by the latest report.
 pub fn own_tone() -> Tone? {
   claim result
-    == (if teacher.is_playing or playback.is_playing or 150_000 < @silence < 400_000 {
+    == (if teacher.is_playing or playback.is_playing or 150_000 < @time_without_samples < 400_000 {
       none
     } else {
       @report.own_tone()
     })
 
-  if recital.is_playing or @is_stalled { none } else { @report.own_tone() }
+  if recital.is_playing or @audio_thread == :stalled { none } else { @report.own_tone() }
 }
 
 fn give_credit(elapsed: FrameTime) {
@@ -88,12 +98,12 @@ fn play_silently(take booth: Booth, elapsed: FrameTime) -> Booth {
   booth
 }
 
-task play_aloud {
+task play_on_audio_thread {
   run while speaker.context is not none
 
   context = speaker.context else return
   var (bridge, audible) = await sound.keep(context, () => Booth(), Booth.fill) else {
-    @has_no_audio_thread = true
+    @has_failed_to_start = true
     return
   }
 
@@ -112,8 +122,8 @@ task play_aloud {
     samples_before = heard.samples_played
 
     // If the silent cello has been standing in, this time is already in the take.
-    if played is some(moment) and @is_aloud { recording.observe(moment) }
-    @silence = 0
+    if played is some(moment) and @audio_thread != :stopped { recording.observe(moment) }
+    @time_without_samples = 0
     @report = heard
   }
 }

@@ -3,20 +3,19 @@
 import ../rules/moment { Pose }
 import ../rules/picking { start_of_note }
 import ../rules/slips { sample_rate }
+import ../rules/sync { next_picture }
 import ./player
 import ./recording
 import ./tape
 import ./teacher
 
-// The audio clock can move in long steps, so the picture may run this far ahead of it.
-const most_lead = sample_rate / 10
+// A take that plays to its end isn't stopped, so its last note rings on.
+type Phase = stopped | playing(time: Size) | ringing
+
+var phase = Phase.stopped
 
 // The time in the take that's being heard.
-pub var position: Size? = none
-
-// A take that plays to its end isn't stopped, so its last note rings on.
-var is_stopped = true
-
+pub live position: Size? = if @phase is :playing(time) { time } else { none }
 pub live is_playing = @position is not none
 pub live heard = recording.moment_at(@position)
 
@@ -32,17 +31,14 @@ pub fn start() {
 
   player.lift_bow()
   recording.end()
-  @is_stopped = false
-  @position = start_of_note(recording.recorder.kept.moments, recording.picked_time else 0)
+  time = start_of_note(recording.recorder.kept.moments, recording.picked_time else 0)
+  @phase = if time is some(first) { :playing(first) } else { :ringing }
 }
 
-pub fn stop() {
-  @position = none
-  @is_stopped = true
-}
+pub fn stop() { @phase = :stopped }
 
 task cut_the_sound {
-  run while @is_stopped
+  run while @phase == :stopped
 
   tape.stop()
 }
@@ -61,8 +57,8 @@ task run_along {
     last_frame = Clock.monotonic()
     _ = await Window.next_frame()
     before = @position else return
-    var time = before + (Clock.monotonic() - last_frame).micros() * sample_rate / 1_000_000
-    if tape.position() is some(sound) { time = max(before, time.clamp(sound, sound + most_lead)) }
-    @position = if time < recording.length { time } else { none }
+    passed = (Clock.monotonic() - last_frame).micros() * sample_rate / 1_000_000
+    time = next_picture(before, passed, tape.position())
+    @phase = if time < recording.length { :playing(time) } else { :ringing }
   }
 }

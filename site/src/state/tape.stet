@@ -2,38 +2,41 @@
 import browser
 
 import ../rules/slips { sample_rate }
+import ../rules/sync { is_left_behind }
 import ./engine
 import ./recording
 import ./speaker
 
-// Both are in seconds. The sound is faded in and out, since a jump would click.
+// The sound is faded in and out over this many seconds, since a jump would click.
 const fade_time = 0.005
-const most_lag = 0.25
 
 // The origin is when the take's start would have been heard, by the audio clock.
 data Reel { source: AudioBufferSourceNode, fader: GainNode, origin: F64 }
 
 var reel: Reel? = none
 
-// The time in the take that the sound has reached, or none if there's no sound to go by.
-pub fn position() -> Int? {
-  playing = try @reel
-  audio = playing.fader.context
-  if audio.state != :running or not engine.is_aloud { return none }
-  ((audio.current_time - playing.origin) * F64(sample_rate)).round().to_int()
+// The time in the take that its sound has reached.
+fn Reel.position(self) -> Int {
+  seconds = @fader.context.current_time - @origin
+  (seconds * F64(sample_rate)).round().to_int() else panic("the audio clock is finite")
 }
 
-// Playback goes on without sound. So sound that comes late, or is taken away and comes back, has
-// to join it at this time in the take. Sound that's ahead is left alone, for the picture to follow.
+// The same, or none if there's no sound to go by.
+pub fn position() -> Int? {
+  playing = try @reel
+  if playing.fader.context.state != :running or engine.audio_thread == :stopped { return none }
+  playing.position()
+}
+
+// Sound that comes late, or is taken away and comes back, has to join the picture at this time.
 pub fn keep_up(time: Size) {
   body = speaker.body else return
   audio = body.context
   if audio.state != :running { return stop() }
-  seconds = F64(time) / F64(sample_rate)
-  if @reel is some(reel) and audio.current_time - reel.origin > seconds - most_lag { return }
+  if @reel is some(reel) and not is_left_behind(reel.position(), time) { return }
 
   stop()
-  if not engine.is_aloud { return }
+  if engine.audio_thread == :stopped { return }
   samples = recording.recorder.kept.sound()
   buffer = audio.create_buffer(1, samples.size, sample_rate)
   buffer.copy_to_channel(Float32Array(samples), 0)
@@ -41,7 +44,7 @@ pub fn keep_up(time: Size) {
   source.connect(fader)
   fader.connect(body)
 
-  now = audio.current_time
+  (now, seconds) = (audio.current_time, F64(time) / F64(sample_rate))
   end = now + buffer.duration - seconds
   fader.gain.set_target_at_time(1, now, fade_time)
   fader.gain.set_target_at_time(0, max(now, end - 6.0 * fade_time), fade_time)
