@@ -1,13 +1,10 @@
 // The three things that make the tone, and how much bow there is to make it with.
-import ../rules/bow { Bow, farthest, heaviest, lightest, nearest }
+import ../rules/bow { farthest, heaviest, lightest, nearest }
 import ../state/keyboard
 import ../state/playback
 import ../state/player
 import ../state/recital
-
-pub fn centimeters_a_second(held: Bow) -> Int { (held.velocity.abs() + 5) / 10 }
-
-pub fn distance_of(held: Bow) -> Text { "{(F64(held.distance) / 10.0).to_fixed(1)} cm" }
+import ./words { centimeters_a_second, distance_of }
 
 pub view Gauges() {
   live speed = centimeters_a_second(playback.pose.bow)

@@ -2,22 +2,17 @@
 import icons { Icon }
 
 import ../rules/moment { Moment }
-import ../rules/slips { sample_rate }
 import ../rules/summary { Fault }
-import ../rules/tone { Advice, advice_for }
+import ../rules/tone { Tone, advice_for }
 import ../state/playback
 import ../state/recording
-import ./gauges { centimeters_a_second, distance_of }
 import ./strip { Legend, Strip }
-import ./verdict
+import ./words { centimeters_a_second, distance_of, name_of, seconds_of, words_for }
 
-table words_for(advice: Advice?) -> Str {
-  some(:press_more) => "press more"
-  some(:press_less) => "press less"
-  none              => "it sang"
+fn remark_on(tone: Tone) -> Text {
+  advice = advice_for(tone) else return "it sang"
+  words_for(advice)
 }
-
-pub fn seconds_of(samples: Int) -> Text { "{(F64(samples) / F64(sample_rate)).to_fixed(1)} s" }
 
 fn drop_pick() {
   recording.drop_pick()
@@ -59,8 +54,7 @@ view PlayButton() {
 }
 
 fn correction_for(fault: Fault) -> Text {
-  advice = words_for(advice_for(fault.tone))
-  "The main fault was {fault.tone.name}, most on {fault.note.name()}: {advice}."
+  "The main fault was {fault.tone.name}, most on {fault.note.name()}: {remark_on(fault.tone)}."
 }
 
 view Summary() {
@@ -83,7 +77,7 @@ fn note_of(picked: Moment) -> Text {
 
 fn verdict_of(picked: Moment) -> Text {
   tone = picked.tone else return "No verdict"
-  "{verdict.name_of(tone)}: {words_for(advice_for(tone))}"
+  "{name_of(tone)}: {remark_on(tone)}"
 }
 
 fn bow_of(picked: Moment) -> Text {

@@ -5,7 +5,7 @@ import ../physics/film { seconds_per_vibration }
 import ../physics/waveguide { Point }
 import ../rules/tone { Tone }
 import ../state/projector
-import ./review { seconds_of }
+import ./words { seconds_of }
 
 const nut_x = 14.0
 const bridge_x = 338.0

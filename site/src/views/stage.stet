@@ -7,6 +7,7 @@ import ../state/player
 import ../state/pointer
 import ../state/speaker
 import ./woodwork
+import ./words { words_for }
 
 fn string_x(string: CelloString) -> F64 { center_x + 36.0 * (F64(Int(string)) - 1.5) }
 
@@ -47,10 +48,7 @@ pub view Stage() {
 fn cue() -> Text? {
   if playback.pose.bow.has_run_out() { return "turn back" }
   if engine.tone == :clean { return "singing" }
-  match try engine.advice {
-    :press_more => "press more"
-    :press_less => "press less"
-  }
+  words_for(try engine.advice)
 }
 
 // The player's eyes are on the bow, so the advice is repeated there.

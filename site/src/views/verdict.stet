@@ -1,16 +1,10 @@
 // What the slips say about the tone, and what to do about it.
-import ../rules/tone { Tone }
 import ../state/engine
 import ../state/playback
+import ./words { name_of, sentence_for }
 
 const vibrations_shown = 8
 const box_width = 44
-
-pub table name_of(tone: Tone) -> Str {
-  :clean   => "Clean"
-  :whistle => "Whistle"
-  :crunch  => "Crunch"
-}
 
 fn headline() -> Text {
   if engine.tone is some(tone) { return name_of(tone) }
@@ -22,8 +16,8 @@ fn headline() -> Text {
 // What to do, and then some more about it.
 fn guidance() -> (Text, Text) {
   match engine.advice {
-    some(:press_more) => ("Press more.", "Or slow down, or back off the bridge.")
-    some(:press_less) => ("Press less.", "Or speed up, or go nearer the bridge.")
+    some(:press_more) => (sentence_for(:press_more), "Or slow down, or back off the bridge.")
+    some(:press_less) => (sentence_for(:press_less), "Or speed up, or go nearer the bridge.")
     none if playback.is_playing => ("This is playback.", "Bow or finger a note to take over.")
     none if engine.tone == :clean => ("It’s singing.", "Keep the bow just like this.")
     none if playback.pose.bow.has_run_out() =>
