@@ -14,13 +14,13 @@ import ./recording
 import ./survey
 
 // This is only ever shown live playing, so its film is still there after a pick or playback.
-var latest = Camera(Shot { film: example_film() })
-var picked: Shot? = none
+var live_camera = Camera(Shot { film: example_film() })
+var picked_shot: Shot? = none
 
 // This follows a recital, for as long as it plays.
 var recital_camera: Camera? = none
 
-pub live shot = @recital_camera?.shot else @picked else @latest.shot
+pub live shot = @recital_camera?.shot else @picked_shot else @live_camera.shot
 
 // It begins with the picture that's showing, so no older film flashes up before its first cut.
 task follow_recital {
@@ -44,7 +44,7 @@ pub fn advance(report: Report, elapsed: FrameTime) {
   claim survey.observe never called and survey.clear never called
 
   sounding = Subject { performer: report.performer, note: report.note, tone: judge(report.stretch) }
-  @latest.follow(sounding, report.string, none, elapsed)
+  @live_camera.follow(sounding, report.string, none, elapsed)
   if playback.position is some(time) {
     follow_take(time, elapsed)
   } else if edit @recital_camera is some(camera) {
@@ -63,12 +63,12 @@ fn follow_take(time: Size, elapsed: FrameTime) {
 
 // A drag can pick several times in a frame, and only the last is worth filming.
 fn follow_pick(elapsed: FrameTime) {
-  if @picked?.time != recording.picked_time { @picked = film_pick() }
-  if edit @picked is some(picked) { picked.advance(elapsed) }
+  if @picked_shot?.time != recording.picked_time { @picked_shot = film_pick() }
+  if edit @picked_shot is some(shot) { shot.advance(elapsed) }
 }
 
 fn film_pick() -> Shot? {
-  filmed = try recording.picked
-  subject = try subject_of(filmed)
-  Shot { film: Film(filmed.string), subject, time: recording.picked_time }
+  pick = try recording.picked
+  subject = try subject_of(pick.moment)
+  Shot { film: Film(pick.moment.string), subject, time: pick.time }
 }

@@ -8,14 +8,18 @@ import ./player
 import ./recital
 import ./teacher
 
+// A time in the take that's being looked at, and the moment that was sounding then.
+pub data Pick { time: Size, moment: Moment }
+
 pub var recorder = Recorder()
 pub live length = @recorder.kept.length()
 pub live has_take = @length > 0
-pub live findings = summarize(tallies_of(@recorder.kept.moments))
+pub live summary = summarize(tallies_of(@recorder.kept.moments))
 
-// The time that's being looked at.
 pub var picked_time: Size? = none
-pub live picked = moment_at(@picked_time)
+pub live picked = pick_at(@picked_time)
+
+fn pick_at(time: Size?) -> Pick? { Pick { time: try time, moment: try moment_at(time) } }
 
 pub fn moment_at(time: Size?) -> Moment? {
   @recorder.kept.moments[try index_at(@recorder.kept.moments, try time)]

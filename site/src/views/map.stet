@@ -62,7 +62,7 @@ fn corner_of(column: Int, row: Int) -> Text {
 view Chart(pace: Pace) {
   // A bow that isn't moving could start at any pace, so each chart shows where it is.
   live has_bow = (playback.pose.bow.stroke().map(stroke => Cell.of(stroke).pace) else pace) == pace
-  live picked = recording.picked?.pose.bow.stroke().map(stroke => Cell.of(stroke))
+  live picked_cell = recording.picked?.moment.pose.bow.stroke().map(stroke => Cell.of(stroke))
 
   <g data-pace={pace.name} transform="translate({Int(pace) * (chart_width + 8)} 0)">
     <text class="pace" x={chart_width / 2} y="-21">{pace.label}</text>
@@ -102,7 +102,7 @@ view Chart(pace: Pace) {
         rx="3"
       />
     }
-    if @picked is some(cell) and cell.pace == pace {
+    if @picked_cell is some(cell) and cell.pace == pace {
       <g class="sight" transform={corner_of(cell.column, cell.row)}>
         <circle cx="7" cy="8" r="12"/>
         <path d="M 7 -4 v -6 M 7 20 v 6 M -5 8 h -6 M 19 8 h 6"/>

@@ -1,11 +1,10 @@
 // The take, and what it says about the playing.
 import icons { Icon }
 
-import ../rules/moment { Moment }
 import ../rules/summary { Fault }
 import ../rules/tone { Tone, advice_for }
 import ../state/playback
-import ../state/recording
+import ../state/recording { Pick }
 import ./strip { Legend, Strip }
 import ./words { centimeters_a_second, distance_of, name_of, seconds_of, words_for }
 
@@ -58,38 +57,36 @@ fn correction_for(fault: Fault) -> Text {
 }
 
 view Summary() {
-  live findings = recording.findings
-
-  <p class="summary" data-tone={@findings?.fault?.tone.name}>
-    if @findings is some(findings) {
-      <strong>"{findings.sung} of {findings.counted.with_noun("note", "notes")} sang."</strong>
-      " {findings.fault.map(fault => correction_for(fault)) else "There’s nothing to correct."}"
+  <p class="summary" data-tone={recording.summary?.fault?.tone.name}>
+    if recording.summary is some(summary) {
+      <strong>"{summary.sung} of {summary.counted.with_noun("note", "notes")} sang."</strong>
+      " {summary.fault.map(fault => correction_for(fault)) else "There’s nothing to correct."}"
     } else {
       <strong>"No note had a verdict."</strong>" Try longer strokes."
     }
   </p>
 }
 
-fn note_of(picked: Moment) -> Text {
-  name = picked.bowing.map(it => "{it.note.name()} {it.direction.name}-bow") else "A rest"
-  "{name} at {seconds_of(recording.picked_time else 0)}"
+fn note_of(pick: Pick) -> Text {
+  name = pick.moment.bowing.map(it => "{it.note.name()} {it.direction.name}-bow") else "A rest"
+  "{name} at {seconds_of(pick.time)}"
 }
 
-fn verdict_of(picked: Moment) -> Text {
-  tone = picked.tone else return "No verdict"
+fn verdict_of(pick: Pick) -> Text {
+  tone = pick.moment.tone else return "No verdict"
   "{name_of(tone)}: {remark_on(tone)}"
 }
 
-fn bow_of(picked: Moment) -> Text {
-  held = picked.pose.bow
+fn bow_of(pick: Pick) -> Text {
+  held = pick.moment.pose.bow
   "{centimeters_a_second(held)} cm/s, {held.pressure}% pressure, {distance_of(held)} from the bridge"
 }
 
 view Picked() {
-  if recording.picked is some(picked) {
-    <div class="picked" data-tone={picked.tone?.name}>
-      <p>"{note_of(picked)}. " <strong>{verdict_of(picked)}</strong></p>
-      <p>{bow_of(picked)}</p>
+  if recording.picked is some(pick) {
+    <div class="picked" data-tone={pick.moment.tone?.name}>
+      <p>"{note_of(pick)}. " <strong>{verdict_of(pick)}</strong></p>
+      <p>{bow_of(pick)}</p>
       <button class="ghost icon small" aria-label="Drop the pick" on.click={drop_pick()}>
         <Icon name={icons.x}/>
       </button>
