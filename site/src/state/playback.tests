@@ -1,6 +1,6 @@
 import test_tabs { BrowserTab, css, wait }
 
-import ../helpers { open_with_whole_bow, pick, play_three_tones, stage, stroke, text_of }
+import ../helpers { open_with_whole_bow, pick, play_three_tones, six_cm, stage, stroke, text_of }
 
 with test_tabs
 
@@ -94,7 +94,7 @@ test "whatever ends playback does so at once, with the player's own settings bac
   wait(300ms)
   match ending {
     "arrow" => tab.key_down("right")
-    "pointer" => tab.finger_down(stage(), 400.0, 181.0)
+    "pointer" => tab.finger_down(stage(), 400.0, six_cm)
     "finger" => tab.key_down("2")
     "other tab" => {
       tab.hide()

@@ -1,6 +1,8 @@
 import test_tabs { BrowserTab, css, wait }
 
-import ../helpers { number_of, open_with_whole_bow, pick, play_three_tones, stroke, text_of }
+import ../helpers {
+  bow_for_forty_seconds, number_of, open_with_whole_bow, pick, play_three_tones, stroke, text_of,
+}
 
 with test_tabs
 
@@ -97,17 +99,7 @@ test "the keys and a moving touch show each moment's own finger, distance and ve
 
 test "a pick in a full take goes by the thirty seconds that are kept" {
   set_time_limit(5m)
-  tab = open_with_whole_bow()
-  tab.set_frame_rate(10)
-  tab.key_down("t")
-  for turn in 0..20 {
-    if turn == 7 { tab.key_up("t") }
-    arrow = if turn % 2 == 0 { "right" } else { "left" }
-    tab.key_down(arrow)
-    wait(2s)
-    tab.key_up(arrow)
-  }
-
+  tab = bow_for_forty_seconds(fingered_strokes: 7)
   wait(100ms)
   pick(tab, 1.0, span: 30.0)
   wait(100ms)

@@ -1,6 +1,6 @@
 import test_tabs { css, open_tab, wait }
 
-import ../helpers { stage, stroke, text_of }
+import ../helpers { six_cm, stage, stroke, text_of }
 
 with test_tabs
 
@@ -84,7 +84,7 @@ test "a click pins a finger, and moves or lifts the one that's pinned" {
 test "one thumb holds a note while the other has the bow" {
   tab = open_tab("/")
   tab.finger_down("E3 on the D string", 20.0, 10.0)
-  tab.finger_down(stage(), 400.0, 181.0, finger: 2)
+  tab.finger_down(stage(), 400.0, six_cm, finger: 2)
   expect text_of(tab, ".note, .headline") == "E3 165 Hz|Bow at rest"
   tab.finger_up()
   expect text_of(tab, ".note, .headline") == "D3 147 Hz|Bow at rest"

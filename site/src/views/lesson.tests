@@ -1,7 +1,7 @@
 import sim { always }
 import test_tabs { becomes_true, css, open_tab, wait }
 
-import ../helpers { open_with_whole_bow, press_slider, stage, stroke, text_of }
+import ../helpers { open_with_whole_bow, press_slider, six_cm, stage, stroke, text_of }
 
 with test_tabs
 
@@ -40,7 +40,7 @@ test "a note that turns rough and recovers hasn't been played twice, until the b
   set_time_limit(2m)
   tab = open_tab("/")
   tab.click("Twinkle, Twinkle")
-  tab.point_at(stage(), 20.0, 181.0)
+  tab.point_at(stage(), 20.0, six_cm)
   tab.key_down("right")
   for (pressure, tone) in [("60", "Clean"), ("90", "Crunch"), ("60", "Clean")] {
     tab.type("Pressure", pressure)
@@ -142,7 +142,7 @@ test "a visit opens the first lesson that's left, and passing the last earns a b
   tab.store(:local, "lessons", all_but_the_first)
   tab.reload()
   expect text_of(tab, ".lesson h2, .step") == "Make it sing|1|✓|✓|✓|✓|✓|✓|✓|✓"
-  tab.point_at(stage(), 20.0, 181.0)
+  tab.point_at(stage(), 20.0, six_cm)
   stroke(tab, "right", 2s)
   expect text_of(tab, ".task p") == "Bravo! That’s all nine. The cello is yours now."
   tab.reload()

@@ -1,6 +1,6 @@
 import test_tabs { css, wait }
 
-import ../helpers { open_with_whole_bow, pick, play_three_tones, stage, stroke, text_of }
+import ../helpers { open_with_whole_bow, pick, play_three_tones, six_cm, stage, stroke, text_of }
 
 with test_tabs
 
@@ -71,7 +71,7 @@ test "a take whose only verdict has been dropped asks for longer strokes" {
   tab.key_up("right")
   expect text_of(tab, ".summary") == "No note had a verdict. Try longer strokes."
   wait(4s)
-  tab.point_at(stage(), 30.0, 181.0)
+  tab.point_at(stage(), 30.0, six_cm)
   stroke(tab, "right", 1s)
   expect text_of(tab, ".summary") == "1 of 1 note sang. There’s nothing to correct."
 }

@@ -1,13 +1,15 @@
 import sim { always }
 import test_tabs { BrowserTab, becomes_true, css, open_tab, wait }
 
-import ../helpers { drag, open_with_whole_bow, set_down, stage, stroke, text_of }
+import ../helpers { drag, open_with_whole_bow, set_down, six_cm, stage, stroke, text_of }
 
 with test_tabs
 
 // Both are beyond the ends of the hair.
 const left_edge = 20.0
 const right_edge = 880.0
+
+const on_d_at_six_cm = "translate(468 {six_cm})"
 
 const fresh = "60 cm|Bow at rest|Draw it steadily."
 const run_out = "turn back|Bow left|0 cm|Out of bow|Turn back."
@@ -42,7 +44,7 @@ test "a hovering bow follows the pointer in silence" {
   tab = open_tab("/")
   drag(tab, 300.0, 400.0, 400ms)
   expect text_of(tab, ".headline") == "Bow lifted"
-  expect tab.attribute(css(".contact"), "transform") == "translate(468 181)"
+  expect tab.attribute(css(".contact"), "transform") == on_d_at_six_cm
 
   // The pointer is 5 cm left of the center, so the string is 25 cm along the 60 from the frog.
   (hair, contact) =
@@ -66,11 +68,11 @@ test "the bow runs out though the pointer goes on, and sings again on the way ba
 
 test "a second finger can't take the bow, and an interrupted touch lifts it" {
   tab = open_tab("/")
-  tab.finger_down(stage(), 400.0, 181.0)
+  tab.finger_down(stage(), 400.0, six_cm)
   tab.finger_down(stage(), 600.0, 260.0, finger: 2)
   tab.finger_up(finger: 2)
   expect text_of(tab, ".headline") == "Bow at rest"
-  expect tab.attribute(css(".contact"), "transform") == "translate(468 181)"
+  expect tab.attribute(css(".contact"), "transform") == on_d_at_six_cm
   tab.cancel_touch()
   expect text_of(tab, ".headline") == "Bow lifted"
 }
@@ -79,7 +81,7 @@ test "a bow that's set down at either end is at rest, with all its hair ahead" {
   set_time_limit(2m)
   x = each(left_edge, right_edge)
   tab = open_tab("/")
-  tab.point_at(stage(), x, 181.0)
+  tab.point_at(stage(), x, six_cm)
   expect text_of(tab, ".hair b") == "60 cm"
   tab.pointer_down()
   expect reading(tab) == fresh
@@ -90,19 +92,19 @@ test "a touch at either end leaves the bow at rest, until it pulls outward" {
   set_time_limit(2m)
   (x, outward) = each((60.0, 10.0), (840.0, 890.0))
   tab = open_tab("/")
-  tab.finger_down(stage(), x, 181.0)
+  tab.finger_down(stage(), x, six_cm)
   expect reading(tab) == fresh
   always(() => reading(tab) == fresh, () => wait(1s))
-  tab.finger_move(stage(), outward, 181.0)
+  tab.finger_move(stage(), outward, six_cm)
   expect reading(tab) == run_out
 }
 
 test "neither a tremble nor a move toward the bridge runs the bow out" {
   set_time_limit(2m)
   path = each(
-    [(-3.0, 181.0), (-3.0, 205.0)],
-    [(3.0, 181.0), (0.0, 181.0)],
-    [(4.0, 181.0), (-4.0, 181.0)],
+    [(-3.0, six_cm), (-3.0, 205.0)],
+    [(3.0, six_cm), (0.0, six_cm)],
+    [(4.0, six_cm), (-4.0, six_cm)],
   )
   tab = open_tab("/")
   set_down(tab, left_edge)
@@ -127,9 +129,9 @@ test "a tremble ends at 5 mm of the bow, on a small screen or a large one" {
   tab = open_tab("/")
   tab.resize(width, 900)
   set_down(tab, x)
-  tab.point_at(stage(), x + 4.8 * outward, 181.0)
+  tab.point_at(stage(), x + 4.8 * outward, six_cm)
   expect reading(tab) == fresh
-  tab.point_at(stage(), x + 5.2 * outward, 181.0)
+  tab.point_at(stage(), x + 5.2 * outward, six_cm)
   expect reading(tab) == run_out
 }
 
@@ -185,7 +187,7 @@ test "at an end, the outward arrow runs the bow out again, and the inward one ne
 test "an arrow key starts a stroke from the very end of the hair" {
   set_time_limit(2m)
   tab = open_tab("/")
-  tab.point_at(stage(), left_edge, 181.0)
+  tab.point_at(stage(), left_edge, six_cm)
   tab.key_down("right")
   expect reading(tab) == fresh
   expect becomes_true(1s, () => text_of(tab, ".headline") == "Clean")
@@ -195,7 +197,7 @@ test "pressing again in the middle of a stroke doesn't change the bow that's lef
   set_time_limit(2m)
   tab = open_tab("/")
   set_down(tab, left_edge)
-  tab.point_at(stage(), left_edge + 200.0, 181.0)
+  tab.point_at(stage(), left_edge + 200.0, six_cm)
   wait(600ms)
   tab.pointer_up()
   expect text_of(tab, ".hair b, .headline") == "40 cm|Bow lifted"
@@ -207,7 +209,7 @@ test "a pointer that has waited for the teacher to finish doesn't change the bow
   set_time_limit(2m)
   tab = open_tab("/")
   tab.click("Show me")
-  tab.point_at(stage(), 400.0, 181.0)
+  tab.point_at(stage(), 400.0, six_cm)
   wait(2200ms)
   expect text_of(tab, ".hair b, .headline") == "56 cm|Bow lifted"
   tab.pointer_down()
@@ -222,7 +224,7 @@ test "a still pointer sets the bow down where it hovers, however it got there" {
   tab = open_tab("/")
   tab.set_frame_rate(10)
   set_down(tab, x)
-  tab.point_at(stage(), (x + travel).clamp(1.0, stage_width - 1.0), 181.0)
+  tab.point_at(stage(), (x + travel).clamp(1.0, stage_width - 1.0), six_cm)
   wait(300ms)
   tab.pointer_up()
   if arrow is some(key) { stroke(tab, key, 300ms) }
@@ -240,7 +242,7 @@ test "wherever the pointer went while the bow was busy, only a later sideways mo
   tab = open_tab("/")
   tab.set_frame_rate(10)
   if driver == "teacher" { tab.press_in("Show me", "enter") } else { tab.key_down(driver) }
-  tab.point_at(stage(), x, 181.0)
+  tab.point_at(stage(), x, six_cm)
   wait(300ms)
   if driver == "teacher" { tab.press_in("Stop", "enter") } else { tab.key_up(driver) }
 
@@ -288,7 +290,7 @@ test "a drag carries on after a brush of an arrow key, without the travel that i
   tab = open_tab("/")
   set_down(tab, 200.0)
   tab.key_down("left")
-  tab.point_at(stage(), 600.0, 181.0)
+  tab.point_at(stage(), 600.0, six_cm)
   tab.key_up("left")
   drag(tab, 600.0, 800.0, 800ms)
   expect text_of(tab, ".hair b, .headline") == "36 cm|Clean"
@@ -314,7 +316,7 @@ test "the bow is on the string for just as long as anything holds it" {
   set_time_limit(3m)
   presses = in_order(each(0..6))
   tab = open_tab("/")
-  tab.point_at(stage(), 400.0, 181.0)
+  tab.point_at(stage(), 400.0, six_cm)
   for number in 0..6 {
     for control in presses {
       if control == :pointer { tab.pointer_down() } else { tab.key_down(control.name) }
@@ -338,7 +340,7 @@ test "the teacher's distance outlasts a trip across the cello, until a press set
   for y in [5.0, 100.0, 200.0, 300.0, 380.0] { tab.point_at(stage(), 230.0, y) }
   tab.click("E3 on the D string")
   expect text_of(tab, ".pressure b, .distance b") == "60%|6.5 cm"
-  for y in [5.0, 380.0, 181.0] {
+  for y in [5.0, 380.0, six_cm] {
     tab.point_at(stage(), left_edge, y)
     expect text_of(tab, ".distance b, .hair b") == "6.5 cm|60 cm"
   }

@@ -1,7 +1,9 @@
 import sim { always }
 import test_tabs { BrowserTab, css, wait }
 
-import ../helpers { open_with_whole_bow, pick, play_three_tones, stroke, text_of }
+import ../helpers {
+  bow_for_forty_seconds, open_with_whole_bow, pick, play_three_tones, stroke, text_of,
+}
 
 with test_tabs
 
@@ -62,14 +64,7 @@ test "a finger behind the highest begins no note, and the bow runs out at the en
 
 test "up goes to the middle of the next note, and stays put in the last" {
   set_time_limit(3m)
-  tab = open_with_whole_bow()
-  stroke(tab, "right", 1s)
-  for (key, arrow, time) in [("1", "left", 1s), ("a", "right", 2s)] {
-    wait(450ms)
-    tab.press(key)
-    stroke(tab, arrow, time)
-  }
-
+  tab = play_three_tones(rest: 500ms)
   pick(tab, 0.3)
   tab.press_in("Hear it again", "tab")
   for (key, picked) in [
@@ -120,17 +115,7 @@ test "Page Up and Page Down go by notes, and a picked rest is heard from the not
 
 test "forty seconds of bowing leave the last thirty" {
   set_time_limit(5m)
-  tab = open_with_whole_bow()
-  tab.set_frame_rate(10)
-  tab.key_down("t")
-  for turn in 0..20 {
-    if turn == 4 { tab.key_up("t") }
-    arrow = if turn % 2 == 0 { "right" } else { "left" }
-    tab.key_down(arrow)
-    wait(2s)
-    tab.key_up(arrow)
-  }
-
+  tab = bow_for_forty_seconds(fingered_strokes: 4)
   expect text_of(tab, ".duration, .summary strong") == "30.0 s|15 of 15 notes sang."
   expect tab.texts(css(".bowed-note b")) == List.filled(15, "D3")
   expect times_of(tab, ".bowed-note", seconds: 30.0)
