@@ -1,6 +1,8 @@
 import test_tabs { BrowserTab, css, wait }
 
-import ../helpers { open_with_whole_bow, pick, play_three_tones, six_cm, stage, stroke, text_of }
+import ../helpers {
+  open_with_whole_bow, pick, play_three_tones, press_slider, six_cm, stage, stroke, text_of,
+}
 
 with test_tabs
 
@@ -66,7 +68,8 @@ test "hearing a take changes no mark, lesson, strip or setting" {
   shown = ".pressure b, .distance b, .note, .key[aria-pressed=true] b, .headline"
   tab.click("Hear it again")
   tab.press("up")
-  tab.point_at(stage(), 300.0, 260.0)
+  press_slider(tab, "distance", 0.1)
+  tab.point_at(stage(), 300.0, six_cm)  // A hover isn't bowing, so playback goes on.
   wait(1900ms)
   expect text_of(tab, shown) == "60%|6.0 cm|D3 147 Hz|Clean" and tab.is_checked("Vibrato")
   wait(500ms)
