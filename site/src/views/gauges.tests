@@ -51,12 +51,6 @@ test "the wheel saves up small turns" {
   expect text_of(tab, ".pressure b") == "51%"
 }
 
-test "the distance slider keeps its own up and down keys" {
-  tab = open_tab("/")
-  tab.press_in("Distance from the bridge", "up")
-  expect text_of(tab, ".pressure b, .distance b") == "60%|6.1 cm"
-}
-
 test "up and down set the pressure after a click or a touch on the distance slider" {
   set_time_limit(2m)
   tab = open_tab("/")

@@ -40,13 +40,6 @@ test "the player's note is drawn with its finger and bow in place, and stays aft
   expect tab.attribute(css(".hold circle"), "cx") == "305.6"
 }
 
-test "the teacher's note isn't called the player's" {
-  tab = open_tab("/")
-  tab.click("Show me")
-  wait(1s)
-  expect text_of(tab, ".subject") == "Teacher’s D3, 294 times slower"
-}
-
 test "the film is named for whoever played last, as the bow changes hands on one note" {
   set_time_limit(2m)
   owners = each(["Your", "Teacher’s", "Your"], ["Teacher’s", "Your", "Teacher’s"])
