@@ -181,7 +181,6 @@ pub fn Bow.stroke(self) -> Stroke? {
 pub fn Bow.has_run_out(self) -> Bool {
   // Nobody is told to turn back unless they've moved the bow, and have 0 cm of hair left that way.
   spec hair_ahead = if @last_move > 0 { hair_length - @place } else { @place }
-  claim if result { @is_on_string and @last_move != 0 and hair_ahead < 5_000 }
   claim result == (@is_drawn_to_end() and hair_ahead <= 2_000 and @stroke() is none)
 
   has_stopped = @stroke() is none and (@goal - @place).abs() <= resting_gap

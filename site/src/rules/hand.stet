@@ -40,10 +40,6 @@ pub fn Hand.note(self) -> Note {
 pub fn Hand.is_holding(self, note: Note) -> Bool { @fingers.any(finger => finger.note == note) }
 
 pub fn Hand.press(edit self, finger: Finger) {
-  claim every other: Finger {
-    @fingers.has(other) == (other == finger or old @fingers.has(other))
-  }
-
   claim @fingers == (if old @fingers.has(finger) { old @fingers } else { old @fingers + [finger] })
 
   if @fingers.has(finger) { return }
@@ -53,10 +49,6 @@ pub fn Hand.press(edit self, finger: Finger) {
 
 // When the last finger lifts, the bow stays where it is, and plays the open string.
 pub fn Hand.lift(edit self, finger: Finger) {
-  claim every other: Finger {
-    @fingers.has(other) == (other != finger and old @fingers.has(other))
-  }
-
   claim @fingers == (old @fingers).filter(other => other != finger)
   claim if @fingers.is_empty() { @bowed_string == old @bowed_string }
 
