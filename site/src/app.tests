@@ -11,6 +11,26 @@ test "the first screen says what to do, until it has been done" {
   expect not tab.is_visible(css(".invitation"))
 }
 
+test "a first note goes as the README says" {
+  set_time_limit(2m)
+  tab = open_with_whole_bow()
+  expect text_of(tab, ".gauge b, .note") == "60%|6.0 cm|0 cm/s|60 cm|D3 147 Hz"
+  tab.key_down("right")
+  wait(2s)
+  expect text_of(tab, ".verdict header") == "Clean 1.0 slips per vibration"
+  tab.key_up("right")
+  expect text_of(tab, ".task p, .found, .summary")
+    == "You did it.|1 combination|1 of 1 note sang. There’s nothing to correct."
+  for _ in 0..9 { tab.press("down") }
+  wait(1s)
+  tab.key_down("left")
+  wait(1s)
+  expect text_of(tab, ".pressure b, .headline, .advice strong") == "15%|Whistle|Press more."
+  tab.key_up("left")
+  tab.click("Hear it again")
+  expect tab.is_visible(css(".playback-sign"))
+}
+
 test "opening the help lets go of the cello, and keys play nothing until it's closed" {
   tab = open_tab("/")
   tab.key_down("right")
